@@ -1,0 +1,40 @@
+// The chances of seeing each number of photons. They're exact decimals, so that adding them up
+// never rounds, and each is a little below the true value, so that a sum never overstates.
+import ./libm { Fraction, Libm }
+
+pub type Probability = Decimal(15)
+
+// Beyond a million photons, lgamma's rounding would use up the slack in the highest confidence.
+pub const max_photons = 1_000_000
+
+// A distribution lists the counts that aren't vanishingly rare, starting with `first`.
+pub type Distribution { pub readonly first: Size, pub readonly listed: List<Probability> }
+
+pub fn Distribution.new(mean: F64) -> Distribution {
+  require mean >= 0.0
+
+  // By Bernstein's inequality, less than 1e-9 of the probability lies beyond this on each side.
+  spread = 6.5 * mean.sqrt() + 14.0
+  first = max(whole_part(mean - spread), 0)
+  last = whole_part(mean + spread)
+  computed = Libm.poisson(mean, first, last - first + 1)
+  Distribution { first, listed: computed.map(fraction => rounded_down(fraction, mean)) }
+}
+
+pub fn Distribution.last(self) -> Int { @first + @listed.size - 1 }
+
+// A count that isn't listed gets 0, which is also just below its true probability.
+pub fn Distribution.probability(self, count: Int) -> Probability {
+  if @first <= count <= @last() { @listed[count - @first] } else { 0 }
+}
+
+pub fn whole_part(photons: F64) -> Int {
+  photons.floor().to_int() else panic("a number of photons fits in an Int")
+}
+
+// The terms of the exponent in libm.c are up to 14 times the mean, and each is off by an ulp or
+// two, so the relative error of a probability grows with the mean. This takes off more than that.
+fn rounded_down(computed: Fraction, mean: F64) -> Probability {
+  relative_error = 2e-14 * (mean + 100.0)
+  Probability.units(whole_part(computed * (1.0 - relative_error) * 1e15))
+}

@@ -1,0 +1,37 @@
+// These tests call the real C code.
+
+// The exact values were worked out to 40 digits, and then cut to 15 places.
+const known: List<(F64, Int, Probability)> = [
+  (0.005, 1, 0.004975062395963),
+  (3.5, 20, 0.000000000944507),
+  (4.0, 0, 0.018315638888734),
+  (4.0, 7, 0.059540362609726),
+  (1000.0, 900, 0.000075169543521),
+  (1000.0, 1000, 0.012614611348721),
+  (1e6, 998_000, 0.000053972950011),
+  (1e6, 1_000_000, 0.000398942247156),
+  (1e6, 1_001_500, 0.000129493320804),
+]
+
+test "a probability is just below the exact value" {
+  for (mean, count, exact) in known {
+    shortfall = exact - Distribution.new(mean).probability(count)
+    expect 0 <= shortfall <= 0.00000000001
+  }
+}
+
+test "with no light at all, nothing is counted" {
+  dark = Distribution.new(0.0)
+  expect dark.probability(0) > 0.99999999999
+  expect dark.probability(1) == 0
+}
+
+test "a count that isn't listed has no probability" {
+  bright = Distribution.new(1000.0)
+  expect bright.probability(bright.first - 1) == 0 and bright.probability(bright.last() + 1) == 0
+}
+
+test "the listed counts hold nearly everything, and never more" {
+  mean = each(0.0, 1e-300, 1e-9, 0.3, 1.0, 4.0, 67.3, 999.9, 54_321.5, 1e6, 1.02e6)
+  expect 0.99999997 < Distribution.new(mean).listed.sum() < 1
+}
