@@ -8,7 +8,11 @@ pub type Probability = Decimal(15)
 pub const max_photons = 1_000_000
 
 // A distribution lists the counts that aren't vanishingly rare, starting with `first`.
-pub type Distribution { pub readonly first: Size, pub readonly listed: List<Probability> }
+pub type Distribution {
+  pub readonly mean: F64,
+  pub readonly first: Size,
+  pub readonly listed: List<Probability>,
+}
 
 pub fn Distribution.new(mean: F64) -> Distribution {
   require mean >= 0.0
@@ -18,7 +22,7 @@ pub fn Distribution.new(mean: F64) -> Distribution {
   first = max(whole_part(mean - spread), 0)
   last = whole_part(mean + spread)
   computed = Libm.poisson(mean, first, last - first + 1)
-  Distribution { first, listed: computed.map(fraction => rounded_down(fraction, mean)) }
+  Distribution { mean, first, listed: computed.map(fraction => rounded_down(fraction, mean)) }
 }
 
 pub fn Distribution.last(self) -> Int { @first + @listed.size - 1 }

@@ -1,0 +1,25 @@
+// A slow, plain version of Feldman and Cousins's construction, written from their paper. It calls
+// nothing of the program's, not even the C code.
+
+pub fn probability(count: Int, mean: F64) -> F64 {
+  var product = (-mean).exp()
+  for factor in 1..=count { product *= mean / F64(factor) }
+  product
+}
+
+// Returns the accepted counts in increasing order. It's good for means up to about 40.
+pub fn accepted(signal: F64, background: F64, confidence: F64) -> List<Int> {
+  ratios = List.filled_by(100, count => {
+    best_signal = max(F64(count) - background, 0.0)
+    probability(count, signal + background) / probability(count, best_signal + background)
+  })
+
+  var taken = List<Int>(), held = 0.0
+  for count in List.filled_by(100, count => count).sorted_by(count => -ratios[count]) {
+    if held >= confidence and ratios[count] < 1.0 { break }
+    taken.push(count)
+    held += probability(count, signal + background)
+  }
+
+  taken.sorted()
+}
