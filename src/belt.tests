@@ -1,0 +1,102 @@
+import ./model
+
+// Count, background, confidence and interval, from Tables II, IV, VI and VIII of Feldman and
+// Cousins, Phys. Rev. D 57, 3873 (1998).
+const published: List<(Size, Background, Confidence, Signal, Signal)> = [
+  (0, 0.0, 0.9, 0, 2.44),
+  (1, 0.0, 0.9, 0.11, 4.36),
+  (2, 0.0, 0.9, 0.53, 5.91),
+  (3, 0.0, 0.9, 1.10, 7.42),
+  (5, 0.0, 0.9, 1.84, 9.99),
+  (7, 0.0, 0.9, 3.56, 12.53),
+  (10, 0.0, 0.9, 5.50, 16.50),
+  (20, 0.0, 0.9, 13.55, 28.52),
+  (1, 3.0, 0.9, 0, 1.88),
+  (2, 3.0, 0.9, 0, 3.04),
+  (3, 3.0, 0.9, 0, 4.42),
+  (5, 3.0, 0.9, 0, 6.99),
+  (6, 3.0, 0.9, 0.15, 8.47),
+  (7, 3.0, 0.9, 0.89, 9.53),
+  (10, 3.0, 0.9, 2.63, 13.50),
+  (7, 4.0, 0.9, 0, 8.53),
+  (0, 0.0, 0.6827, 0, 1.29),
+  (1, 0.0, 0.6827, 0.37, 2.75),
+  (0, 0.0, 0.95, 0, 3.09),
+  (2, 0.0, 0.95, 0.36, 6.72),
+  (0, 0.0, 0.99, 0, 4.74),
+  (1, 0.0, 0.99, 0.01, 6.91),
+]
+
+// The paper gives its own precision as 0.01.
+test "intervals agree with the published tables" {
+  for (count, background, confidence, lower, upper) in published {
+    found = interval(count, background, confidence)
+    expect (found.lower - lower).abs() <= 0.01 and (found.upper - upper).abs() <= 0.01
+  }
+}
+
+// The paper has 1.08 here, after a smoothing that NOTES.md describes.
+test "fewer photons than background still give a positive upper limit" {
+  expect interval(0, 3.0, 0.9) == Interval { lower: 0, upper: 0.955 }
+  deficit = interval(0, each(0.5, 15.0, 2000.0), each(0.01, 0.9, 0.9999999))
+  expect deficit.lower == 0 and deficit.upper > 0
+}
+
+// The model tries every strength, so this also checks the ones that a belt skips.
+test "an interval ends one step outside the strengths that the model accepts" {
+  set_time_limit(120s)
+  background: Background = each(0.0, 0.37, 3.0, 8.5)
+  confidence: Confidence = each(0.3, 0.9, 0.99)
+  regions = List.filled_by(5000, step => {
+    model.accepted(F64(step) * 0.005, background, F64(confidence))
+  })
+
+  for count in 0..=10 {
+    first = regions.find_where(region => region.has(count)) else panic("no strength accepts it")
+    last = regions.find_last_where(region => region.has(count)) else panic("it was just found")
+    expect interval(count, background, confidence) == Interval {
+      lower: Photons.units(max(first - 1, 0) * 5),
+      upper: Photons.units(last * 5 + 5),
+    }
+  }
+}
+
+test "intervals catch the true signal often enough, even between tested strengths" {
+  background: Background = each(0.0, 4.0, 11.3)
+  confidence: Confidence = each(0.6827, 0.9, 0.9999994)
+  belt = Belt.new(background, confidence, Counts { first: 0, end: 70 })
+  intervals = List.filled_by(70, count => belt.interval(count))
+  for step in 0..2000 {
+    truth = F64(step) * 0.00731
+    var coverage = 0.0
+    for count, found in intervals {
+      if F64(found.lower) <= truth <= F64(found.upper) {
+        coverage += model.probability(count, truth + background)
+      }
+    }
+
+    expect coverage >= F64(confidence)
+  }
+}
+
+test "a count's interval is the same whichever part of the belt is built" {
+  background: Background = each(2.5, 1590.0)
+  first = whole_part(background)
+  wide = Belt.new(background, 0.9, Counts { first: 0, end: first + 100 })
+  for count in [0, first, first + 90] {
+    expect wide.interval(count) == interval(count, background, 0.9)
+  }
+}
+
+test "many photons give the Gaussian interval, 1.645 standard deviations each way" {
+  found = interval(12_500, 2500.0, 0.9)
+  expect (found.lower - 9816).abs() < 2 and (found.upper - 10_184).abs() < 2
+}
+
+type Few = Int where 0 <= it <= 40
+type Faint = F64 where 0.0 <= it <= 40.0
+
+test "an interval includes the best fit" (count: Few, background: Faint, confidence: Confidence) {
+  found = interval(count, background, confidence)
+  expect F64(found.lower) <= max(F64(count) - background, 0.0) <= F64(found.upper)
+}
