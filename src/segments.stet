@@ -1,0 +1,58 @@
+// Reads a flight's observing segments from CSV.
+import csv
+import unicode
+
+pub type Health = good | bad
+
+type Name = Text where not unicode.trim(it).is_empty(), "can't be blank"
+pub type Kilometers = F64 where it.is_finite(), "has to be a number"
+type Count = Int where it >= 0, "has to be a whole number, 0 or more"
+type Amount = F64 where 0.0 <= it <= F64.max_value(), "has to be 0 or more"
+type Seconds = F64 where 0.0 < it <= F64.max_value(), "has to be above 0"
+type Share = F64 where 0.0 <= it <= 1.0, "has to be from 0 to 1"
+
+pub data Segment {
+  target: Name,
+  name: Name,
+  altitude_km: Kilometers,
+  health: Health,
+  seconds: Seconds,  // live time on the target
+  counts: Count,
+  background: Amount,   // photons expected in this segment with no source
+  transmission: Share,  // of the source's light, through the atmosphere
+}
+
+Segment is csv.Csv { name as "segment" }
+
+pub type Problem = no_segments | repeated(line: Int, earlier_line: Int)
+
+Problem is Shown {
+  fn text(self) -> LogLine {
+    match self {
+      :no_segments => "there are no segments"
+      :repeated(line, earlier_line) => "line {line} repeats the segment on line {earlier_line}"
+    }
+  }
+}
+
+// A segment that's listed twice is refused, since its photons would be counted twice.
+pub fn parse(text: Str) -> List<Segment> {
+  var reader = csv.named_reader(text, ','), segments = List<Segment>()
+  var lines = Map<(Text, Text), Int>()
+  while reader.next() {
+    typed = reader.decode<Segment>(csv.RecordOptions { trim_cells: true })
+    segment = Segment {
+      ..typed,
+      target: unicode.trim(typed.target),
+      name: unicode.trim(typed.name),
+    }
+
+    key = (segment.target, segment.name)
+    if lines.get(key) is some(earlier_line) { fail Problem.repeated(reader.line, earlier_line) }
+    lines[key] = reader.line
+    segments.push(segment)
+  }
+
+  if segments.is_empty() { fail Problem.no_segments }
+  segments
+}
