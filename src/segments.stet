@@ -41,6 +41,8 @@ pub fn parse(text: Str) -> List<Segment> {
   var lines = Map<(Text, Text), Int>()
   while reader.next() {
     typed = reader.decode<Segment>(csv.RecordOptions { trim_cells: true })
+
+    // allow(slow-guard): names are short
     segment = Segment {
       ..typed,
       target: unicode.trim(typed.target),

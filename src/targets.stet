@@ -1,0 +1,91 @@
+// Chooses the usable segments, and adds them up for each target.
+import math
+import ./acceptance { Background }
+import ./poisson { max_photons }
+import ./segments { Health, Kilometers, Segment }
+
+pub table Exclusion | reason: Str {
+  too_low           | "too low"
+  unhealthy         | "bad instrument health"
+  low_and_unhealthy | "too low, and bad instrument health"
+}
+
+// This is the whole rule for choosing segments, and it isn't given their counts.
+pub fn exclusion(altitude_km: Kilometers, health: Health, min_km: Kilometers) -> Exclusion? {
+  claim (result is none) == (altitude_km >= min_km and health == :good)
+
+  match (altitude_km >= min_km, health) {
+    (true, :good) => none
+    (true, :bad) => :unhealthy
+    (false, :good) => :too_low
+    (false, :bad) => :low_and_unhealthy
+  }
+}
+
+pub data Target { name: Text, usable: List<Segment>, excluded: List<(Segment, Exclusion)> }
+
+// Targets are in the order of their first segments. Case matters in their names, since b Centauri
+// and B Centauri are different stars.
+pub fn sort_into_targets(segments: [Segment], min_km: Kilometers) -> List<Target> {
+  claim every target in result {
+    identical(
+      target.usable,
+      segments
+        .filter(segment => segment.target == target.name)
+        .filter(segment => segment.altitude_km >= min_km and segment.health == :good),
+    )
+  }
+
+  claim every segment in segments { result.any(target => target.name == segment.target) }
+  claim every i in 0..result.size {
+    every j in 0..i { result[i].name != result[j].name }
+  }
+
+  segments.group_by(segment => segment.target).map((name, own) => Target.new(name, own, min_km))
+}
+
+fn Target.new(name: Str, own: [Segment], min_km: Kilometers) -> Target {
+  claim result.name == name
+  claim identical(
+    result.usable,
+    own.filter(segment => segment.altitude_km >= min_km and segment.health == :good),
+  )
+  claim result.usable.size + result.excluded.size == own.size
+
+  var usable = List<Segment>(), excluded = List<(Segment, Exclusion)>()
+  for segment in own {
+    match exclusion(segment.altitude_km, segment.health, min_km) {
+      none => usable.push(segment)
+      some(why) => excluded.push((segment, why))
+    }
+  }
+
+  Target { name, usable, excluded }
+}
+
+pub type Count = Int where 0 <= it <= max_photons
+
+// A sum of Poisson counts is a Poisson count, so a target's segments act as one long observation.
+pub data Totals {
+  counts: Count,
+  background: Background,
+  clear_seconds: F64,  // the live time that would collect as much light with no atmosphere
+}
+
+pub data TooManyPhotons {}
+
+pub fn Target.totals(self) -> Totals {
+  claim if succeeds { result.counts == @usable.sum(segment => segment.counts) }
+
+  var counts: Count = 0
+  for segment in @usable {
+    if segment.counts > max_photons - counts { fail TooManyPhotons {} }
+    counts += segment.counts
+  }
+
+  // Exact sums don't depend on the order of the segments.
+  background = Background.of(math.exact_sum(@usable.map(segment => segment.background)))
+    else fail TooManyPhotons {}
+  clear_seconds = math.exact_sum(@usable.map(segment => segment.seconds * segment.transmission))
+  Totals { counts, background, clear_seconds }
+}
