@@ -1,0 +1,22 @@
+fn limits_for(counts: targets.Count, clear_seconds: F64, area_cm2: F64) -> Limits? {
+  Limits.find(Totals { counts, background: 4.0, clear_seconds }, area_cm2, 0.9)
+}
+
+test "seven photons over a background of four give an upper limit" {
+  limits = limits_for(7, 500.0, 20.0) else panic("it has exposure")
+  expect limits.is_upper_limit() and limits.faintest == 0.0
+  expect limits.brightest.is_near(8.53e-4, 1e-6)
+}
+
+test "ten photons over a background of four give two ends" {
+  limits = limits_for(10, 500.0, 20.0) else panic("it has exposure")
+  expect not limits.is_upper_limit()
+  expect limits.faintest.is_near(1.94e-4, 1e-6) and limits.brightest.is_near(12.50e-4, 1e-6)
+}
+
+test "behind an opaque sky there's no limit" { expect limits_for(7, 0.0, 20.0) is none }
+
+test "an exposure that would overflow or vanish is refused" {
+  size = each(1e-200, 1e200, F64.infinity())
+  expect limits_for(7, size, size) fails ExposureOutOfRange {}
+}
