@@ -1,0 +1,94 @@
+// Writes the report, which has a block of lines for each target.
+import printf
+import unicode
+import ./acceptance { Confidence }
+import ./limits { Limits }
+import ./segments { Kilometers, Segment }
+import ./targets { Target, Totals }
+
+// Everything that the user chooses. None of it comes from the counts.
+pub data Method { min_altitude_km: Kilometers, area_cm2: F64, confidence: Confidence }
+
+pub data OutOfRange { target: Text, reason: Text }
+
+OutOfRange is Shown {
+  fn text(self) -> Text { "{@target}: {@reason}" }
+}
+
+pub fn write(segments: [Segment], method: Method) -> Text {
+  var report = heading(method)
+  for target in targets.sort_into_targets(segments, method.min_altitude_km) {
+    rows = target_rows(target, method) catch e {
+      reason = match e {
+        targets.TooManyPhotons(_) => "its counts or its background add up to over a million photons"
+        limits.ExposureOutOfRange(_) => "its exposure isn't between 1e-40 and 1e40 cm² s"
+      }
+
+      fail OutOfRange { target: target.name, reason }
+    }
+
+    report.add("\n{printf.replace_control_chars(target.name)}\n")
+    report.add(unicode.format_table(rows.map(((label, value)) => ["  {label}", value]), []))
+  }
+
+  report
+}
+
+fn heading(method: Method) -> Text {
+  percent = (method.confidence * 100).text().without_trailing_zeros()
+  "Feldman-Cousins limits at {percent}% confidence, for an area of {method.area_cm2} cm²\n"
+    + "Segments are used if health is good and altitude is {method.min_altitude_km} km or more\n"
+}
+
+type Row = (Text, Text)
+
+fn target_rows(target: Target, method: Method) -> List<Row> {
+  used = target.usable.size
+  var rows: List<Row> = [("segments", "{used} of {used + target.excluded.size} used")]
+  for (segment, why) in target.excluded { rows.push(("left out", "{segment.name} ({why.reason})")) }
+  if used == 0 { return rows + [("no limit", "no segment is usable")] }
+
+  totals = target.totals()
+  rows.push(("photons", photons_text(totals)))
+  found = Limits.find(totals, method.area_cm2, method.confidence)
+    else return rows + [("no limit", "no light gets through the atmosphere")]
+  rows + limit_rows(found)
+}
+
+fn photons_text(totals: Totals) -> Text {
+  background = totals.background.to_fixed(6).without_trailing_zeros()
+  "{totals.counts} counted, {background} expected from background"
+}
+
+fn limit_rows(found: Limits) -> List<Row> {
+  brightest = "{scientific(found.brightest, :up)} photons/cm²/s"
+  if found.is_upper_limit() {
+    [("signal", "at most {found.signal.upper} photons"), ("brightness", "at most {brightest}")]
+  } else {
+    [
+      ("signal", "{found.signal.lower} to {found.signal.upper} photons"),
+      ("brightness", "{scientific(found.faintest, :down)} to {brightest}"),
+    ]
+  }
+}
+
+type Rounding = down | up
+
+// Shows four significant digits. Limits are rounded outward, so printing never narrows an interval.
+fn scientific(number: F64, rounding: Rounding) -> Text {
+  require number > 0.0
+
+  (all_digits, power) = number.decimal_digits() else panic("a brightness is finite")
+  var digits = all_digits, exponent = power + 3
+  while digits >= 10_000 {
+    digits = if rounding is :up { digits.ceil_div(10) } else { digits / 10 }
+    exponent += 1
+  }
+
+  while digits < 1000 {
+    digits *= 10
+    exponent -= 1
+  }
+
+  "{digits / 1000}.{(digits % 1000).zero_pad(3)}e{exponent}"
+}
