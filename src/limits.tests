@@ -14,6 +14,12 @@ test "ten photons over a background of four give two ends" {
   expect limits.faintest.is_near(1.94e-4, 1e-6) and limits.brightest.is_near(12.50e-4, 1e-6)
 }
 
+test "the sensitivity is the same whatever is counted" {
+  none_seen = limits_for(0, 500.0, 20.0) else panic("it has exposure")
+  expect none_seen.sensitivity.brightness.is_near(4.83e-4, 5e-6)
+  expect limits_for(each(4, 7, 300), 500.0, 20.0)?.sensitivity == none_seen.sensitivity
+}
+
 test "behind an opaque sky there's no limit" { expect limits_for(7, 0.0, 20.0) is none }
 
 test "an exposure that would overflow or vanish is refused" {

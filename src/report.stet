@@ -2,7 +2,7 @@
 import printf
 import unicode
 import ./acceptance { Confidence }
-import ./limits { Limits }
+import ./limits { Limits, Sensitivity }
 import ./segments { Kilometers, Segment }
 import ./targets { Target, Totals }
 
@@ -38,6 +38,7 @@ fn heading(method: Method) -> Text {
   percent = (method.confidence * 100).text().without_trailing_zeros()
   "Feldman-Cousins limits at {percent}% confidence, for an area of {method.area_cm2} cm²\n"
     + "Segments are used if health is good and altitude is {method.min_altitude_km} km or more\n"
+    + "Sensitivity is the mean upper limit that background alone would give\n"
 }
 
 type Row = (Text, Text)
@@ -52,11 +53,11 @@ fn target_rows(target: Target, method: Method) -> List<Row> {
   rows.push(("photons", photons_text(totals)))
   found = Limits.find(totals, method.area_cm2, method.confidence)
     else return rows + [("no limit", "no light gets through the atmosphere")]
-  rows + limit_rows(found)
+  rows + limit_rows(found) + [("sensitivity", sensitivity_text(found.sensitivity))]
 }
 
 fn photons_text(totals: Totals) -> Text {
-  background = totals.background.to_fixed(6).without_trailing_zeros()
+  background = totals.background.to_fixed(9).without_trailing_zeros()
   "{totals.counts} counted, {background} expected from background"
 }
 
@@ -70,6 +71,10 @@ fn limit_rows(found: Limits) -> List<Row> {
       ("brightness", "{scientific(found.faintest, :down)} to {brightest}"),
     ]
   }
+}
+
+fn sensitivity_text(expected: Sensitivity) -> Text {
+  "{scientific(expected.brightness, :up)} photons/cm²/s ({expected.photons.to_fixed(2)} photons)"
 }
 
 type Rounding = down | up

@@ -1,0 +1,18 @@
+// How well a flight could be expected to do, which is known before any photon is counted.
+import ./acceptance { Background, Confidence, Counts }
+import ./belt { Belt }
+import ./poisson { Distribution }
+
+// Feldman and Cousins's sensitivity: the mean upper limit, in photons, over many flights that have
+// this background and no source. The counts that aren't listed are too rare to show in it.
+pub fn expected_upper_limit(background: Background, confidence: Confidence) -> F64 {
+  chances = Distribution.new(background)
+  plausible =
+    Belt.new(background, confidence, Counts { first: chances.first, end: chances.last() + 1 })
+  var mean = 0.0
+  for offset, chance in chances.listed {
+    mean += F64(chance) * F64(plausible.interval(chances.first + offset).upper)
+  }
+
+  mean
+}
