@@ -37,3 +37,13 @@ expect_text err 'the output is incomplete'
 
 expect_exit 0 "$PROGRAM" --help
 expect_text out usage
+
+# A month-long flight, cut into segments of ten seconds. Every other one is too low.
+awk 'BEGIN {
+  print "target,segment,altitude_km,health,seconds,counts,background,transmission"
+  for (i = 0; i < 250000; i++) print "A," i "," 34 + i % 2 ",good,10," (i < 14) ",0.000032,0.8"
+}' > long.csv
+expect_exit 0 "$PROGRAM" --area 1 --min-altitude 35 long.csv
+expect_text out '125000 of 250000 used'
+expect_text out '7 counted, 4 expected from background'
+expect_text out 'at most 8.535 photons'
