@@ -20,3 +20,24 @@
 5. No brightness limit is negative, and no lower limit is above its upper limit.
 6. The method is fixed before the counts are seen: the tested strengths, the counts that each
    accepts and the expected sensitivity don't depend on what was observed.
+
+## Other rules
+- Signal strengths are tested every 0.005 photons. Once signal plus background reaches 1,600, the
+  step grows with its square root, to 0.25 at a million.
+- With no signal, all counts up to the background tie for first place, and all are accepted.
+- An interval spans any gap in the strengths that accept the count, and each end is rounded outward
+  to the next tested strength. A brightness is rounded outward to four digits.
+- A result is an upper limit ("at most") exactly when its lower end, so rounded, is 0.
+- Probabilities are rounded down by more than their floating-point error. That shows only near a
+  million photons at the highest confidence, where it widens an interval by about 1%. It's also why
+  photons and confidence have upper bounds.
+- A segment exactly at the minimum altitude is used. So is one with a transmission of 0, which adds
+  its counts and background but no exposure.
+- A target with no usable segment, or no exposure, is reported with no limit, and the run succeeds.
+- One invalid row refuses the whole file, even if its segment would have been left out. So does a
+  file with no segments, a target with too many photons in its usable segments, or an exposure
+  outside 1e-40 to 1e40 cm² s. No limits are printed then.
+- Targets are reported in the order they first appear, each at the full confidence, with no
+  correction for how many there are.
+- Spaces around a cell, and extra columns, are ignored. Case matters in names, since b Centauri and
+  B Centauri are different stars.
