@@ -56,8 +56,9 @@ lost. NOTES.md has the finer rules, and says why a few upper limits are below th
 ## What's proved
 - Each target is listed once. Its usable segments are exactly its own with good health and enough
   altitude, so photon counts play no part in the choice. Its count, if one is given, is their sum.
-- An interval includes every strength in the belt that accepts the count. That the strengths left
-  out of the belt would all have rejected it is only tested.
+- An interval includes every strength that accepts the count in the belt, which is the table of
+  tested strengths and their accepted counts. Filling that table is only tested, and so is skipping
+  the strengths that are too far from the count to accept it.
 - No brightness limit is negative, and no lower limit is above its upper limit. Printing them is
   only tested.
 

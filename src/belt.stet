@@ -3,7 +3,8 @@
 import ./acceptance { Background, Confidence, Counts, Hypothesis, Photons, Signal }
 import ./poisson { Distribution, whole_part }
 
-pub data Interval { lower: Signal, upper: Signal } where lower <= upper
+pub type Interval { pub readonly lower: Signal, pub readonly upper: Signal }
+  claim @lower <= @upper
 
 type Row { signal: Signal, accepted: Counts }
 
@@ -37,7 +38,7 @@ pub fn Belt.interval(self, count: Size) -> Interval {
   require @counts.has(count)
 
   claim every row in @rows {
-    if row.accepted.has(count) { result.lower <= row.signal <= result.upper }
+    if row.accepted.first <= count < row.accepted.end { result.lower <= row.signal <= result.upper }
   }
 
   first = @rows.find_where(row => row.accepted.has(count))
