@@ -23,3 +23,22 @@ pub fn accepted(signal: F64, background: F64, confidence: F64) -> List<Int> {
 
   taken.sorted()
 }
+
+// Returns the probability of each count from `first` on, out to where they vanish. It's good for any
+// mean, since it only uses the ratios of neighboring counts, and scales them to add up to 1.
+pub fn distribution(mean: F64) -> (Int, List<F64>) {
+  likeliest = mean.floor().to_int() else panic("a mean is finite")
+  var first = likeliest, weights: List<F64> = [1.0]
+  while first > 0 and weights[weights.size - 1] > 1e-20 {
+    weights.push(weights[weights.size - 1] * F64(first) / mean)
+    first -= 1
+  }
+
+  weights.reverse()
+  while weights[weights.size - 1] > 1e-20 {
+    weights.push(weights[weights.size - 1] * mean / F64(first + weights.size))
+  }
+
+  total = weights.sum()
+  (first, weights.map(weight => weight / total))
+}

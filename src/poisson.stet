@@ -17,6 +17,16 @@ pub type Distribution {
 pub fn Distribution.new(mean: F64) -> Distribution {
   require mean >= 0.0
 
+  claim identical(result.mean, mean)
+
+  // Each count is listed with what the C code gave for that count at this mean, or a little less.
+  claim any Libm.poisson(asked_mean, asked_first, _) returned computed {
+    identical(asked_mean, mean)
+      and asked_first == result.first
+      and computed.size == result.listed.size
+      and every offset, chance in result.listed { F64(chance.units) <= computed[offset] * 1e15 }
+  }
+
   // By Bernstein's inequality, less than 1e-9 of the probability lies beyond this on each side.
   spread = 6.5 * mean.sqrt() + 14.0
   first = max(whole_part(mean - spread), 0)
@@ -29,6 +39,8 @@ pub fn Distribution.last(self) -> Int { @first + @listed.size - 1 }
 
 // A count that isn't listed gets 0, which is also just below its true probability.
 pub fn Distribution.probability(self, count: Int) -> Probability {
+  claim result == (@listed.get(count - @first) else 0)
+
   if @first <= count <= @last() { @listed[count - @first] } else { 0 }
 }
 
@@ -39,6 +51,8 @@ pub fn whole_part(photons: F64) -> Int {
 // The terms of the exponent in libm.c are up to 14 times the mean, and each is off by an ulp or
 // two, so the relative error of a probability grows with the mean. This takes off more than that.
 fn rounded_down(computed: Fraction, mean: F64) -> Probability {
+  claim if mean >= 0.0 { F64(result.units) <= computed * 1e15 }
+
   relative_error = 2e-14 * (mean + 100.0)
   Probability.units(whole_part(computed * (1.0 - relative_error) * 1e15))
 }

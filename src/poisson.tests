@@ -1,4 +1,5 @@
 // These tests call the real C code.
+import ./model
 
 // The exact values were worked out to 40 digits, and then cut to 15 places.
 const known: List<(F64, Int, Probability)> = [
@@ -34,4 +35,23 @@ test "a count that isn't listed has no probability" {
 test "the listed counts hold nearly everything, and never more" {
   mean = each(0.0, 1e-300, 1e-9, 0.3, 1.0, 4.0, 67.3, 999.9, 54_321.5, 1e6, 1.02e6)
   expect 0.99999997 < Distribution.new(mean).listed.sum() < 1
+}
+
+// A belt goes a little past a million photons.
+type Scale = F64 where 0.0 <= it <= 1.02
+
+test "no count's probability is overstated, or understated by much" (scale: Scale) {
+  mean = scale * each(1e-3, 1.0, 30.0, 1e3, 3e4, 1e6)
+  chances = Distribution.new(mean)
+  (first, exact) = model.distribution(mean)
+  for offset, truth in exact {
+    count = first + offset
+    chance = F64(chances.probability(count))
+    expect chance <= truth
+    if chances.first <= count <= chances.last() {
+      expect chance >= truth * (1.0 - 3e-14 * (mean + 100.0)) - 2e-15
+    }
+  }
+
+  expect chances.listed.sum() > 0.99999997
 }
