@@ -36,6 +36,11 @@ pub fn Hypothesis.accepted_counts(self, chances: Distribution, confidence: Confi
 
   claim range_list(result.first, result.end).sum(count => chances.probability(count)) >= confidence
 
+  // Without one of its ends, the range falls short, unless that end ties for the top rank.
+  claim @rank(result.first) >= 0.0
+    or range_list(result.first, result.end).sum(count => chances.probability(count))
+      < confidence + max(chances.probability(result.first), chances.probability(result.end - 1))
+
   start: Size = whole_part(@mean()) + 1
   var first = start, end = start, held: Probability = 0
   var rank_below = @rank_below(first), rank_above = @rank(end)
@@ -45,6 +50,11 @@ pub fn Hypothesis.accepted_counts(self, chances: Distribution, confidence: Confi
   while held < confidence or rank_below >= 0.0 {
     invariant first <= end
     invariant held == range_list(first, end).sum(count => chances.probability(count))
+    invariant identical(rank_below, @rank_below(first))
+    invariant held < confidence
+      or rank_below >= 0.0
+      or @rank(first) >= 0.0
+      or held < confidence + max(chances.probability(first), chances.probability(end - 1))
 
     if rank_below > rank_above {
       first -= 1

@@ -47,3 +47,27 @@ test "it accepts the same counts as the model" (signal: Thousandths, background:
   expected = model.accepted(F64(signal) / 1000.0, mean_background, F64(confidence))
   expect List.filled_by(counts.end - counts.first, offset => counts.first + offset) == expected
 }
+
+type Share = F64 where 0.0 <= it <= 1.0
+
+test "the accepted counts truly hold the confidence, at any mean" (
+  signal: Thousandths,
+  background: Share,
+  drawn: Confidence,
+) {
+  scale = each(1, 50, 2500, 50_000)
+  confidence: Confidence = each(drawn, 0.9, 0.9999999)
+  hypothesis = Hypothesis {
+    signal: Photons.units(signal * scale / 2),
+    background: background * F64(scale * 10),
+  }
+
+  counts = accepted(hypothesis.signal, hypothesis.background, confidence)
+  (first, exact) = model.distribution(hypothesis.mean())
+  var held = 0.0
+  for offset, truth in exact {
+    if counts.first <= first + offset < counts.end { held += truth }
+  }
+
+  expect held >= F64(confidence)
+}

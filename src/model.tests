@@ -24,8 +24,8 @@ pub fn accepted(signal: F64, background: F64, confidence: F64) -> List<Int> {
   taken.sorted()
 }
 
-// Returns the probability of each count from `first` on, out to where they vanish. It's good for any
-// mean, since it only uses the ratios of neighboring counts, and scales them to add up to 1.
+// Returns the probability of each count from `first` on, out to where they vanish. It's good for
+// any mean, since it only uses the ratios of neighboring counts, and scales them to add up to 1.
 pub fn distribution(mean: F64) -> (Int, List<F64>) {
   likeliest = mean.floor().to_int() else panic("a mean is finite")
   var first = likeliest, weights: List<F64> = [1.0]
