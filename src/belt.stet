@@ -6,11 +6,24 @@ import ./poisson { Distribution, whole_part }
 pub type Interval { pub readonly lower: Signal, pub readonly upper: Signal }
   claim @lower <= @upper
 
-type Row { signal: Signal, accepted: Counts }
+type Row { signal: Signal, accepted: Counts, chances: ProofOnly<Distribution> }
+
+// Whether a row was worked out at its own strength, with this background and confidence.
+spec fn Row.is_right(self, background: Background, confidence: Confidence) -> Bool {
+  hypothesis = Hypothesis { signal: @signal, background }
+  @chances.mean == hypothesis.mean()
+    and @accepted == hypothesis.accepted_counts(@chances, confidence)
+}
 
 // The part of a belt that decides the intervals of some counts. It has every tested strength that
 // could accept one of them, and one more at each end unless it starts at 0.
-pub type Belt { counts: Counts, rows: List<Row> }
+pub type Belt { background: Background, confidence: Confidence, counts: Counts, rows: List<Row> }
+  claim every row in @rows { row.is_right(@background, @confidence) }
+  // At every strength, the accepted counts hold at least the requested probability.
+  claim every row in @rows {
+    range_list(row.accepted.first, row.accepted.end).sum(count => row.chances.probability(count))
+      >= @confidence
+  }
   claim every i in 0..@rows.size {
     every j in i..@rows.size { @rows[i].signal <= @rows[j].signal }
   }
@@ -18,16 +31,28 @@ pub type Belt { counts: Counts, rows: List<Row> }
 pub fn Belt.new(background: Background, confidence: Confidence, counts: Counts) -> Belt {
   require counts.first < counts.end
 
+  claim identical(result.background, background) and result.confidence == confidence
+  claim result.counts == counts
+
   var hypothesis = Hypothesis { signal: 0, background }
   while is_too_faint(next_tested(hypothesis), counts.first, confidence) {
+    invariant identical(hypothesis.background, background)
+
     hypothesis = next_tested(hypothesis)
   }
 
   var rows = List<Row>()
   loop {
-    accepted = hypothesis.accepted_counts(Distribution.new(hypothesis.mean()), confidence)
-    rows.push(Row { signal: hypothesis.signal, accepted })
-    if is_too_bright(hypothesis, counts.end - 1, confidence) { return Belt { counts, rows } }
+    invariant identical(hypothesis.background, background)
+    invariant every row in rows { row.is_right(background, confidence) }
+
+    chances = Distribution.new(hypothesis.mean())
+    accepted = hypothesis.accepted_counts(chances, confidence)
+    rows.push(Row { signal: hypothesis.signal, accepted, chances: proof_only(chances) })
+    if is_too_bright(hypothesis, counts.end - 1, confidence) {
+      return Belt { background, confidence, counts, rows }
+    }
+
     hypothesis = next_tested(hypothesis)
   }
 }
@@ -48,6 +73,13 @@ pub fn Belt.interval(self, count: Size) -> Interval {
 }
 
 pub fn interval(count: Size, background: Background, confidence: Confidence) -> Interval {
+  claim any Belt.new returned belt {
+    identical(belt.background, background)
+      and belt.confidence == confidence
+      and belt.counts.has(count)
+      and result == belt.interval(count)
+  }
+
   Belt.new(background, confidence, Counts { first: count, end: count + 1 }).interval(count)
 }
 

@@ -100,3 +100,12 @@ test "an interval includes the best fit" (count: Few, background: Faint, confide
   found = interval(count, background, confidence)
   expect F64(found.lower) <= max(F64(count) - background, 0.0) <= F64(found.upper)
 }
+
+test "each row has the counts that the model accepts at its strength" {
+  background: Background = each(0.0, 6.3)
+  confidence: Confidence = each(0.5, 0.95)
+  for row in Belt.new(background, confidence, Counts { first: 12, end: 14 }).rows {
+    expected = model.accepted(F64(row.signal), background, F64(confidence))
+    expect row.accepted == Counts { first: expected[0], end: expected[0] + expected.size }
+  }
+}
