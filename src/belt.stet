@@ -8,17 +8,55 @@ pub type Interval { pub readonly lower: Signal, pub readonly upper: Signal }
 
 type Row { signal: Signal, accepted: Counts, chances: ProofOnly<Distribution> }
 
+spec fn Row.hypothesis(self, background: Background) -> Hypothesis {
+  Hypothesis { signal: @signal, background }
+}
+
 // Whether a row was worked out at its own strength, with this background and confidence.
 spec fn Row.is_right(self, background: Background, confidence: Confidence) -> Bool {
-  hypothesis = Hypothesis { signal: @signal, background }
-  @chances.mean == hypothesis.mean()
-    and @accepted == hypothesis.accepted_counts(@chances, confidence)
+  @chances.mean == @hypothesis(background).mean()
+    and @accepted == @hypothesis(background).accepted_counts(@chances, confidence)
+}
+
+spec data Steps { count: Int }
+
+// The tested strength that's this many steps above 0, in thousandths of a photon.
+spec fn tested_strength(background: F64, steps: Int) -> Int {
+  if steps <= 0 { return 0 }
+  previous = tested_strength(background, steps - 1)
+  previous + step_after(previous, background)
+}
+
+spec fn step_after(thousandths: Int, background: F64) -> Int {
+  mean = F64(Photons.units(Int.of(thousandths) else 0)) + background
+  5 * max((mean.sqrt() / 20.0).floor().to_int() else 1, 1)
 }
 
 // The part of a belt that decides the intervals of some counts. It has every tested strength that
 // could accept one of them, and one more at each end unless it starts at 0.
-pub type Belt { background: Background, confidence: Confidence, counts: Counts, rows: List<Row> }
+pub type Belt {
+  pub readonly background: Background,
+  pub readonly confidence: Confidence,
+  counts: Counts,
+  rows: List<Row>,
+  skipped: ProofOnly<Steps>,  // the tested strengths that come before the first row
+}
+  // The rows are an unbroken run of the tested strengths, which depend on the background alone.
+  claim @skipped.count >= 0
+  claim every at, row in @rows {
+    row.signal.units == tested_strength(@background, @skipped.count + at)
+  }
+
+  // A strength is only left out if it's beyond one that's too faint or too bright. That such
+  // strengths all reject the counts is only tested.
+  claim @rows.first() is some(row)
+    and (row.signal == 0 or is_too_faint(row.hypothesis(@background), @counts.first, @confidence))
+  claim @counts.first < @counts.end
+  claim @rows.last() is some(row)
+    and is_too_bright(row.hypothesis(@background), @counts.end - 1, @confidence)
+
   claim every row in @rows { row.is_right(@background, @confidence) }
+
   // At every strength, the accepted counts hold at least the requested probability.
   claim every row in @rows {
     range_list(row.accepted.first, row.accepted.end).sum(count => row.chances.probability(count))
@@ -35,22 +73,36 @@ pub fn Belt.new(background: Background, confidence: Confidence, counts: Counts) 
   claim result.counts == counts
 
   var hypothesis = Hypothesis { signal: 0, background }
+  spec var skipped = 0
   while is_too_faint(next_tested(hypothesis), counts.first, confidence) {
     invariant identical(hypothesis.background, background)
+    invariant skipped >= 0 and hypothesis.signal.units == tested_strength(background, skipped)
+    invariant hypothesis.signal == 0 or is_too_faint(hypothesis, counts.first, confidence)
 
     hypothesis = next_tested(hypothesis)
+    spec skipped += 1
   }
 
   var rows = List<Row>()
   loop {
     invariant identical(hypothesis.background, background)
     invariant every row in rows { row.is_right(background, confidence) }
+    invariant hypothesis.signal.units == tested_strength(background, skipped + rows.size)
+    invariant every at, row in rows {
+      row.signal.units == tested_strength(background, skipped + at)
+    }
 
     chances = Distribution.new(hypothesis.mean())
     accepted = hypothesis.accepted_counts(chances, confidence)
     rows.push(Row { signal: hypothesis.signal, accepted, chances: proof_only(chances) })
     if is_too_bright(hypothesis, counts.end - 1, confidence) {
-      return Belt { background, confidence, counts, rows }
+      return Belt {
+        background,
+        confidence,
+        counts,
+        rows,
+        skipped: proof_only(Steps { count: skipped }),
+      }
     }
 
     hypothesis = next_tested(hypothesis)
@@ -88,6 +140,8 @@ pub fn interval(count: Size, background: Background, confidence: Confidence) -> 
 // a photon, so that every count ranks first somewhere.
 fn next_tested(hypothesis: Hypothesis) -> Hypothesis {
   claim result.signal > hypothesis.signal
+  claim result.signal.units
+    == hypothesis.signal.units + step_after(hypothesis.signal.units, hypothesis.background)
 
   step = Photons.units(5) * max(whole_part(hypothesis.mean().sqrt() / 20.0), 1)
   Hypothesis { ..hypothesis, signal: hypothesis.signal + step }

@@ -109,3 +109,59 @@ test "each row has the counts that the model accepts at its strength" {
     expect row.accepted == Counts { first: expected[0], end: expected[0] + expected.size }
   }
 }
+
+test "strengths are tested 0.005 apart, and further from a mean of 1,600" {
+  for (background, step) in [(0.0, 5), (1599.999, 5), (1600.0, 10), (10_000.0, 25), (1e6, 250)] {
+    expect next_tested(Hypothesis { signal: 0, background }).signal == Photons.units(step)
+  }
+}
+
+fn accepted_at(hypothesis: Hypothesis, confidence: Confidence) -> Counts {
+  hypothesis.accepted_counts(Distribution.new(hypothesis.mean()), confidence)
+}
+
+type Thousandths = Int where 0 <= it <= 10_000
+
+// A belt is cut off at one strength, for the sake of all those beyond it. So neither of two
+// strengths may rule out a count that the weaker accepts as too high, or the stronger as too low.
+test "nothing beyond a strength that's too faint or too bright accepts the count" (
+  signal: Thousandths,
+  background: Thousandths,
+  gap: Thousandths,
+  drawn: Confidence,
+) {
+  (scale, gap_scale) = each((1, 1), (30, 3), (1000, 20), (50_000, 200))
+  confidence: Confidence = each(drawn, 0.9, 0.9999999)
+  weaker = Hypothesis {
+    signal: Photons.units(signal * scale),
+    background: F64(background * scale) / 1000.0,
+  }
+
+  stronger = Hypothesis { ..weaker, signal: weaker.signal + Photons.units(gap * gap_scale) }
+  highest = accepted_at(weaker, confidence).end - 1
+  lowest = accepted_at(stronger, confidence).first
+  for hypothesis in [weaker, stronger] {
+    for below in [0, 1, 10] {
+      expect not is_too_faint(hypothesis, max(highest - below, 0), confidence)
+      expect not is_too_bright(hypothesis, lowest + below, confidence)
+    }
+  }
+}
+
+// This tries every strength from 0, with no skipping, to well past the end of the belt.
+test "a belt leaves out no strength that accepts its count" {
+  set_time_limit(120s)
+  (count, background): (Size, Background) =
+    each((0, 0.0), (0, 30.0), (25, 0.4), (40, 35.5), (1650, 1590.0))
+  confidence: Confidence = each(0.01, 0.9, 0.9999999)
+  rows = Belt.new(background, confidence, Counts { first: count, end: count + 1 }).rows
+  (weakest, strongest) = (rows[0].signal, rows[rows.size - 1].signal)
+  var hypothesis = Hypothesis { signal: 0, background }
+  while hypothesis.signal < strongest + 20 {
+    if not (weakest <= hypothesis.signal <= strongest) {
+      expect not accepted_at(hypothesis, confidence).has(count)
+    }
+
+    hypothesis = next_tested(hypothesis)
+  }
+}
