@@ -4,7 +4,7 @@ import ./acceptance { Background, Confidence, Counts, Hypothesis, Photons, Signa
 import ./poisson { Distribution, whole_part }
 
 pub type Interval { pub readonly lower: Signal, pub readonly upper: Signal }
-  claim @lower <= @upper
+  claim @lower < @upper
 
 type Row { signal: Signal, accepted: Counts, chances: ProofOnly<Distribution> }
 
@@ -63,7 +63,7 @@ pub type Belt {
       >= @confidence
   }
   claim every i in 0..@rows.size {
-    every j in i..@rows.size { @rows[i].signal <= @rows[j].signal }
+    every j in i + 1..@rows.size { @rows[i].signal < @rows[j].signal }
   }
 
 pub fn Belt.new(background: Background, confidence: Confidence, counts: Counts) -> Belt {
@@ -115,12 +115,28 @@ pub fn Belt.interval(self, count: Size) -> Interval {
   require @counts.has(count)
 
   claim every row in @rows {
-    if row.accepted.first <= count < row.accepted.end { result.lower <= row.signal <= result.upper }
+    if row.accepted.first <= count < row.accepted.end {
+      (result.lower == 0 or result.lower < row.signal) and row.signal < result.upper
+    }
+  }
+
+  // Each end is one step outside a strength that accepts the count, unless that strength is 0.
+  claim any at in 0..@rows.size {
+    @rows[at].accepted.has(count)
+      and if at == 0 { result.lower == 0 } else { result.lower == @rows[at - 1].signal }
+  }
+
+  claim any at in 1..@rows.size {
+    @rows[at - 1].accepted.has(count) and result.upper == @rows[at].signal
   }
 
   first = @rows.find_where(row => row.accepted.has(count))
     else panic("a count ranks first at the strength that fits it best")
   last = @rows.find_last_where(row => row.accepted.has(count)) else panic("it was just found")
+  if (first == 0 and @rows[0].signal > 0) or last == @rows.size - 1 {
+    panic("a belt is only cut off at a strength that rejects its counts")
+  }
+
   Interval { lower: @rows[max(first - 1, 0)].signal, upper: @rows[last + 1].signal }
 }
 

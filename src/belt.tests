@@ -1,3 +1,5 @@
+import sim
+import tasks
 import ./model
 
 // Count, background, confidence and interval, from Tables II, IV, VI and VIII of Feldman and
@@ -164,4 +166,13 @@ test "a belt leaves out no strength that accepts its count" {
 
     hypothesis = next_tested(hypothesis)
   }
+}
+
+test "a belt that was cut off too soon is never passed off as an interval" {
+  whole = Belt.new(0.0, 0.9, Counts { first: 20, end: 21 })
+  is_start_lost = each(true, false)
+  var cut = copy whole
+  cut.rows.retain(row => if is_start_lost { row.signal > 15 } else { row.signal < 25 })
+  sim.allow_panics(1)
+  expect tasks.isolated(() => cut.interval(20)) fails tasks.StopReport { .. }
 }
