@@ -75,7 +75,17 @@ pub data Totals {
 pub data TooManyPhotons {}
 
 pub fn Target.totals(self) -> Totals {
-  claim if succeeds { result.counts == @usable.sum(segment => segment.counts) }
+  spec all_counts = @usable.sum(segment => segment.counts)
+  spec all_background = math.exact_sum(@usable.map(segment => segment.background))
+  claim succeeds == (all_counts <= 1_000_000 and 0.0 <= all_background <= 1e6)
+  claim if succeeds { result.counts == all_counts }
+  claim if succeeds { identical(result.background, all_background) }
+  claim if succeeds {
+    identical(
+      result.clear_seconds,
+      math.exact_sum(@usable.map(segment => segment.transmission * segment.seconds)),
+    )
+  }
 
   var counts: Count = 0
   for segment in @usable {

@@ -72,3 +72,42 @@ test "other counts never change which segments are used" (
 fn usable_names(segments: [Segment]) -> List<List<Text>> {
   sort_into_targets(segments, 35.0).map(target => target.usable.map(segment => segment.name))
 }
+
+// Backgrounds and transmissions are in 256ths, so that whole numbers give the exact answer.
+test "the totals are the exact sums over the target's own usable segments" (
+  rows: List<(Bool, Health, Bool, u8, u16, u16, u8)>,
+) {
+  var segments: List<Segment> = [Segment { ..sample, health: :bad }]
+  var all_counts = 0, all_background = 0, all_light = 0
+  for (is_own, health, is_high, counts, background, seconds, transmission) in rows {
+    segments.push(Segment {
+      ..sample,
+      target: if is_own { "A" } else { "B" },
+      altitude_km: if is_high { 35.0 } else { 34.9 },
+      health,
+      counts,
+      background: F64(background) / 256.0,
+      seconds: F64(seconds) + 1.0,
+      transmission: F64(transmission) / 256.0,
+    })
+
+    if is_own and is_high and health == :good {
+      all_counts += counts
+      all_background += background
+      all_light += (Int(seconds) + 1) * transmission
+    }
+  }
+
+  totals = totals_of(segments)
+  expect totals.counts == all_counts
+  expect totals.background * 256.0 == F64(all_background)
+  expect totals.clear_seconds * 256.0 == F64(all_light)
+}
+
+test "small segments aren't lost beside a large one, in either order" {
+  small = Segment { ..sample, seconds: 1.0, transmission: 1.0, background: 1e-11 }
+  var segments = List.filled(1000, small)
+  segments.insert(each(0, 1000), Segment { ..small, seconds: 1e16, background: 500_000.0 })
+  totals = totals_of(segments)
+  expect totals.background == 500_000.00000001 and totals.clear_seconds == 1e16 + 1000.0
+}
