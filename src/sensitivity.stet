@@ -6,6 +6,10 @@ import ./poisson { Distribution }
 // Feldman and Cousins's sensitivity: the mean upper limit, in photons, over many flights that have
 // this background and no source. The counts that aren't listed are too rare to show in it.
 pub fn expected_upper_limit(background: Background, confidence: Confidence) -> F64 {
+  claim before Belt.new(its_background, its_confidence, _) {
+    identical(its_background, background) and its_confidence == confidence
+  }
+
   chances = Distribution.new(background)
   plausible =
     Belt.new(background, confidence, Counts { first: chances.first, end: chances.last() + 1 })
