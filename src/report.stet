@@ -46,7 +46,10 @@ type Row = (Text, Text)
 fn target_rows(target: Target, method: Method) -> List<Row> {
   used = target.usable.size
   var rows: List<Row> = [("segments", "{used} of {used + target.excluded.size} used")]
-  for (segment, why) in target.excluded { rows.push(("left out", "{segment.name} ({why.reason})")) }
+  for segment in target.excluded {
+    rows.push(("left out", "{segment.name} ({segment.why.reason})"))
+  }
+
   if used == 0 { return rows + [("no limit", "no segment is usable")] }
 
   totals = target.totals()

@@ -22,7 +22,14 @@ pub fn exclusion(altitude_km: Kilometers, health: Health, min_km: Kilometers) ->
   }
 }
 
-pub data Target { name: Text, usable: List<Segment>, excluded: List<(Segment, Exclusion)> }
+// Only its name is kept, so that nothing that it measured can reach a limit or the report.
+pub data LeftOut { name: Text, why: Exclusion }
+
+pub data Target { name: Text, usable: List<Segment>, excluded: List<LeftOut> }
+
+spec fn left_out(segment: Segment, min_km: Kilometers) -> LeftOut? {
+  LeftOut { name: segment.name, why: try exclusion(segment.altitude_km, segment.health, min_km) }
+}
 
 // Targets are in the order of their first segments. Case matters in their names, since b Centauri
 // and B Centauri are different stars.
@@ -36,12 +43,77 @@ pub fn sort_into_targets(segments: [Segment], min_km: Kilometers) -> List<Target
     )
   }
 
+  claim every target in result {
+    target.excluded == segments
+      .filter(segment => segment.target == target.name)
+      .filter_map(segment => left_out(segment, min_km))
+  }
+
   claim every segment in segments { result.any(target => target.name == segment.target) }
+  claim every target in result { segments.any(segment => segment.target == target.name) }
   claim every i in 0..result.size {
     every j in 0..i { result[i].name != result[j].name }
   }
 
   segments.group_by(segment => segment.target).map((name, own) => Target.new(name, own, min_km))
+}
+
+spec fn differ_in_left_out_counts(
+  seen: [Segment],
+  imagined: [Segment],
+  min_km: Kilometers,
+) -> Bool {
+  seen.size == imagined.size and every at, segment in seen {
+    if segment.altitude_km >= min_km and segment.health == :good {
+      identical(imagined[at], segment)
+    } else {
+      identical(imagined[at], Segment { ..segment, counts: imagined[at].counts })
+    }
+  }
+}
+
+// Whatever the segments that are left out had counted, each target would be just the same.
+pub proof fn left_out_counts_are_ignored(seen: [Segment], imagined: [Segment], min_km: Kilometers) {
+  require differ_in_left_out_counts(seen, imagined, min_km)
+
+  claim every target in sort_into_targets(seen, min_km) {
+    sort_into_targets(imagined, min_km).any(other => identical(other, target))
+  }
+
+  prove every target in sort_into_targets(seen, min_km) {
+    sort_into_targets(imagined, min_km).any(other => identical(other, target))
+  } by {
+    same_segments(seen, imagined, min_km, target.name)
+    prove imagined.any(segment => segment.target == target.name)
+    prove sort_into_targets(imagined, min_km).any(other => other.name == target.name)
+    prove every other in sort_into_targets(imagined, min_km) {
+      if other.name == target.name { identical(other, target) }
+    }
+  }
+}
+
+proof fn same_segments(seen: [Segment], imagined: [Segment], min_km: Kilometers, name: Text) {
+  require differ_in_left_out_counts(seen, imagined, min_km)
+  decreases seen.size
+
+  claim identical(
+    seen
+      .filter(segment => segment.target == name)
+      .filter(segment => segment.altitude_km >= min_km and segment.health == :good),
+    imagined
+      .filter(segment => segment.target == name)
+      .filter(segment => segment.altitude_km >= min_km and segment.health == :good),
+  )
+  claim seen
+      .filter(segment => segment.target == name)
+      .filter_map(segment => left_out(segment, min_km))
+    == imagined
+      .filter(segment => segment.target == name)
+      .filter_map(segment => left_out(segment, min_km))
+
+  if seen.size > 0 {
+    same_segments(seen[..seen.size - 1], imagined[..seen.size - 1], min_km, name)
+  }
 }
 
 fn Target.new(name: Str, own: [Segment], min_km: Kilometers) -> Target {
@@ -50,13 +122,14 @@ fn Target.new(name: Str, own: [Segment], min_km: Kilometers) -> Target {
     result.usable,
     own.filter(segment => segment.altitude_km >= min_km and segment.health == :good),
   )
+  claim result.excluded == own.filter_map(segment => left_out(segment, min_km))
   claim result.usable.size + result.excluded.size == own.size
 
-  var usable = List<Segment>(), excluded = List<(Segment, Exclusion)>()
+  var usable = List<Segment>(), excluded = List<LeftOut>()
   for segment in own {
     match exclusion(segment.altitude_km, segment.health, min_km) {
       none => usable.push(segment)
-      some(why) => excluded.push((segment, why))
+      some(why) => excluded.push(LeftOut { name: segment.name, why })
     }
   }
 

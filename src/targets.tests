@@ -111,3 +111,13 @@ test "small segments aren't lost beside a large one, in either order" {
   totals = totals_of(segments)
   expect totals.background == 500_000.00000001 and totals.clear_seconds == 1e16 + 1000.0
 }
+
+test "targets come in the order of their first segments" (rows: List<(u8, Health, u8)>) {
+  segments = rows.map(((star, health, counts)) => {
+    Segment { ..sample, target: "star {star % 5}", health, counts }
+  })
+
+  var expected = List<Text>()
+  for segment in segments { expected.push_unique(segment.target) }
+  expect sort_into_targets(segments, 35.0).map(target => target.name) == expected
+}
