@@ -30,6 +30,21 @@ Options is cli.Cli {
 type Failure = bad_data(Text) | read_failed(Text) | write_failed(Text)
 
 fn run(options: Options) {
+  // The report is for the segments that were read, and the options that were given.
+  claim before report.write(given, method) {
+    last segments.parse returned parsed and identical(given, parsed) and identical(method, Method {
+      min_altitude_km: options.min_altitude,
+      area_cm2: options.area,
+      confidence: options.confidence else 0.9,
+    })
+  }
+
+  claim if succeeds {
+    last report.write returned output and io.printed() == output.bytes
+  }
+
+  claim if fails :bad_data(_) { io.with_stdout never called }
+
   input = io.reader_or_stdin(options.file?.path()).read_all() catch e {
     fail Failure.read_failed("{e}")
   }

@@ -2,6 +2,7 @@
 import printf
 import unicode
 import ./acceptance { Confidence }
+import ./libm { Libm }
 import ./limits { Limits, Sensitivity }
 import ./segments { Kilometers, Segment }
 import ./targets { Target, Totals }
@@ -16,8 +17,26 @@ OutOfRange is Shown {
 }
 
 pub fn write(segments: [Segment], method: Method) -> Text {
+  // The report is written from the targets alone, which don't have the counts that were left out.
+  claim before write_targets(given, chosen) {
+    identical(given, targets.sort_into_targets(segments, method.min_altitude_km))
+      and identical(chosen, method)
+  }
+
+  claim if succeeds { last write_targets returned report and result == report }
+  claim fails == (write_targets failed _)
+
+  write_targets(targets.sort_into_targets(segments, method.min_altitude_km), method)
+}
+
+fn write_targets(sorted: [Target], method: Method) -> Text uses Libm {
+  claim if succeeds { target_rows.calls.size == sorted.size }
+  claim before target_rows(target, chosen) {
+    identical(sorted.get(target_rows.calls.size), target) and identical(chosen, method)
+  }
+
   var report = heading(method)
-  for target in targets.sort_into_targets(segments, method.min_altitude_km) {
+  for target in sorted {
     rows = target_rows(target, method) catch e {
       reason = match e {
         targets.TooManyPhotons(_) => "its counts or its background add up to over a million photons"
@@ -44,6 +63,26 @@ fn heading(method: Method) -> Text {
 type Row = (Text, Text)
 
 fn target_rows(target: Target, method: Method) -> List<Row> {
+  // Limits are found from this target's totals, and with the user's area and confidence.
+  claim before Limits.find(totals, area_cm2, confidence) {
+    target.totals() returns own
+      and identical(totals, own)
+      and identical(area_cm2, method.area_cm2)
+      and confidence == method.confidence
+  }
+
+  // Every target with a usable segment is tried, and its block ends with the limits that are found.
+  claim if succeeds and target.usable.size > 0 { Limits.find returned _ }
+  claim if succeeds {
+    every Limits.find returned outcome {
+      if outcome is some(found) {
+        result.size >= 3
+          and result[result.size - 3..result.size - 1] == limit_rows(found)
+          and result[result.size - 1].1 == sensitivity_text(found.sensitivity)
+      }
+    }
+  }
+
   used = target.usable.size
   var rows: List<Row> = [("segments", "{used} of {used + target.excluded.size} used")]
   for segment in target.excluded {
@@ -65,6 +104,8 @@ fn photons_text(totals: Totals) -> Text {
 }
 
 fn limit_rows(found: Limits) -> List<Row> {
+  claim result.size == 2
+
   brightest = "{scientific(found.brightest, :up)} photons/cm²/s"
   if found.is_upper_limit() {
     [("signal", "at most {found.signal.upper} photons"), ("brightness", "at most {brightest}")]
