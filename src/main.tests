@@ -1,5 +1,6 @@
 // These tests run the real main, and the real C code, on a simulated machine.
 import server/scenarios { CommandResult, run_command, start_command }
+import ./model
 
 const flight: [u8] = embed "../examples/flight.csv"
 const flight_report: [u8] = embed "../examples/flight.txt"
@@ -110,5 +111,108 @@ test "a reader that goes away ends the tool with 141" with scenarios {
     process = start_command("flight.csv {method}")
     process.close_output()
     expect process.wait_for_exit(1m) == 141
+  })
+}
+
+type Star = vela | crab
+type Height = below | at_minimum | above
+type Few = Int where 0 <= it <= 6
+type Quarters = Int where 0 <= it <= 4
+
+data Observation {
+  star: Star,
+  height: Height,
+  is_healthy: Bool,
+  minutes: u8,
+  counts: Few,
+  background: Quarters,
+  transmission: Quarters,
+}
+
+type Flight = List<Observation> where 1 <= it.size <= 5
+
+fn Observation.is_usable(self) -> Bool { @is_healthy and @height != :below }
+fn Observation.seconds(self) -> Int { 60 * Int(@minutes) + 1 }
+
+fn Observation.row(self, name: Int, counts: Int) -> Text {
+  altitude = ["34.99", "35", "41"][Int(@height)]
+  health = if @is_healthy { "good" } else { "bad" }
+  "{@star.name},s{name},{altitude},{health},{@seconds()},{counts},"
+    + "{F64(@background) / 4.0},{F64(@transmission) / 4.0}\n"
+}
+
+test "no count in a segment that's left out changes a byte of the output" (
+  observations: Flight,
+  other_counts: [Size; 5],
+) with scenarios {
+  set_time_limit(120s)
+  var seen = "", imagined = ""
+  for index, observation in observations {
+    seen.add(observation.row(index, observation.counts))
+    counts = if observation.is_usable() { observation.counts } else { other_counts[index] }
+    imagined.add(observation.row(index, counts))
+  }
+
+  with_tool(() => {
+    outcome = run_on(seen)
+    expect outcome.exit_code == 0 and run_on(imagined) == outcome
+  })
+}
+
+// Returns the numbers on the line that has this label. An upper limit starts at 0.
+fn numbers_in(block: Str, label: Str) -> List<F64> {
+  line = block.lines().first_where(line => line.starts_with("  {label} ")) else return []
+  line.replace("at most", "0").words().filter_map(word => word.to_float())
+}
+
+fn expect_limits(block: Str, counts: Int, background: F64, cm2_seconds: F64, confidence: F64) {
+  [lower, upper] = numbers_in(block, "signal") else panic("no interval in {block}")
+  expect block.contains("at most") == (lower == 0.0)
+  expect lower == 0.0 or not model.accepted(lower, background, confidence).has(counts)
+  expect not model.accepted(upper, background, confidence).has(counts)
+  expect model.accepted(upper - 0.005, background, confidence).has(counts)
+  expect model.accepted(lower + 0.005, background, confidence).has(counts)
+    or (lower == 0.0 and model.accepted(0.0, background, confidence).has(counts))
+
+  // Four digits, rounded outward. The last factor only allows for this test's own rounding.
+  [faintest, brightest] = numbers_in(block, "brightness") else panic("no brightness in {block}")
+  expect lower * 0.999 <= faintest * cm2_seconds <= lower * (1.0 + 1e-14)
+  expect upper * 1.001 >= brightest * cm2_seconds >= upper * (1.0 - 1e-14)
+}
+
+test "each target's printed limits are the model's, for its own usable segments" (
+  observations: Flight,
+  area: u16,
+  is_strict: Bool,
+) with scenarios {
+  set_time_limit(120s)
+  area_cm2 = (F64(area) + 1.0) / 8.0
+  confidence = if is_strict { 0.95 } else { 0.6827 }
+  var input = "{header}"
+  for index, observation in observations { input.add(observation.row(index, observation.counts)) }
+
+  with_tool(() => {
+    outcome =
+      run_command("--area {area_cm2} --min-altitude 35 --confidence {confidence}", input: input)
+    expect outcome.exit_code == 0
+    blocks = outcome.stdout.split_text("\n\n").list()[1..]
+    stars = observations.group_by(observation => observation.star).entry_list()
+    expect blocks.size == stars.size
+    for index, star in stars {
+      block = blocks[index]
+      usable = star.value.filter(observation => observation.is_usable())
+      expect block.starts_with("{star.key.name}\n")
+      expect numbers_in(block, "segments") == [F64(usable.size), F64(star.value.size)]
+      expect block.count("left out") == star.value.size - usable.size
+
+      counts = usable.sum(observation => Int(observation.counts))
+      background = F64(usable.sum(observation => Int(observation.background))) / 4.0
+      light = usable.sum(observation => observation.seconds() * observation.transmission)
+      expect usable.is_empty() or numbers_in(block, "photons") == [F64(counts), background]
+      expect block.contains("no limit") == (light == 0)
+      if light > 0 {
+        expect_limits(block, counts, background, area_cm2 * F64(light) / 4.0, confidence)
+      }
+    }
   })
 }
