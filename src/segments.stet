@@ -37,9 +37,25 @@ Problem is Shown {
 
 // A segment that's listed twice is refused, since its photons would be counted twice.
 pub fn parse(text: Str) -> List<Segment> {
+  claim if succeeds { result.size > 0 }
+  claim if succeeds {
+    every i in 0..result.size {
+      every j in 0..i {
+        result[i].target != result[j].target or result[i].name != result[j].name
+      }
+    }
+  }
+
   var reader = csv.named_reader(text, ','), segments = List<Segment>()
   var lines = Map<(Text, Text), Int>()
   while reader.next() {
+    invariant every earlier in segments { lines.has((earlier.target, earlier.name)) }
+    invariant every i in 0..segments.size {
+      every j in 0..i {
+        segments[i].target != segments[j].target or segments[i].name != segments[j].name
+      }
+    }
+
     typed = reader.decode<Segment>(csv.RecordOptions { trim_cells: true })
 
     // allow(slow-guard): names are short
