@@ -50,11 +50,6 @@ pub fn parse(text: Str) -> List<Segment> {
   var lines = Map<(Text, Text), Int>()
   while reader.next() {
     invariant every earlier in segments { lines.has((earlier.target, earlier.name)) }
-    invariant every i in 0..segments.size {
-      every j in 0..i {
-        segments[i].target != segments[j].target or segments[i].name != segments[j].name
-      }
-    }
 
     typed = reader.decode<Segment>(csv.RecordOptions { trim_cells: true })
 

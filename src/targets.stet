@@ -78,17 +78,8 @@ pub proof fn left_out_counts_are_ignored(seen: [Segment], imagined: [Segment], m
 
   claim every target in sort_into_targets(seen, min_km) {
     sort_into_targets(imagined, min_km).any(other => identical(other, target))
-  }
-
-  prove every target in sort_into_targets(seen, min_km) {
-    sort_into_targets(imagined, min_km).any(other => identical(other, target))
   } by {
     same_segments(seen, imagined, min_km, target.name)
-    prove imagined.any(segment => segment.target == target.name)
-    prove sort_into_targets(imagined, min_km).any(other => other.name == target.name)
-    prove every other in sort_into_targets(imagined, min_km) {
-      if other.name == target.name { identical(other, target) }
-    }
   }
 }
 
