@@ -91,6 +91,13 @@ test "bad data exits with 1, and prints no limits" with scenarios {
   })
 }
 
+test "an exposure too small for a float is refused, and isn't called an opaque sky" with scenarios {
+  with_tool(() => {
+    expect run_on("A,s1,38,good,1e-200,7,4,1e-200")
+      == refused(1, "A: its exposure isn't between 1e-40 and 1e40 cm² s")
+  })
+}
+
 test "a wrong option or a missing file exits with 2" with scenarios {
   with_tool(() => {
     expect run_command("x {method}") == refused(2, "\"x\": no such file or folder")

@@ -71,6 +71,11 @@ fn target_rows(target: Target, method: Method) -> List<Row> {
       and confidence == method.confidence
   }
 
+  // A target only goes without a limit if no light came through in any usable segment.
+  claim if succeeds and target.usable.any(segment => segment.transmission > 0.0) {
+    Limits.find returned some(_)
+  }
+
   // Every target with a usable segment is tried, and its block ends with the limits that are found.
   claim if succeeds and target.usable.size > 0 { Limits.find returned _ }
   claim if succeeds {
@@ -93,8 +98,15 @@ fn target_rows(target: Target, method: Method) -> List<Row> {
 
   totals = target.totals()
   rows.push(("photons", photons_text(totals)))
-  found = Limits.find(totals, method.area_cm2, method.confidence)
-    else return rows + [("no limit", "no light gets through the atmosphere")]
+  found = Limits.find(totals, method.area_cm2, method.confidence) else {
+    // A tiny live time and transmission can multiply to 0 too.
+    if target.usable.any(segment => segment.transmission > 0.0) {
+      fail limits.ExposureOutOfRange {}
+    }
+
+    return rows + [("no limit", "no light gets through the atmosphere")]
+  }
+
   rows + limit_rows(found) + [("sensitivity", sensitivity_text(found.sensitivity))]
 }
 
