@@ -36,7 +36,7 @@
 - A target with no usable segment, or no exposure, is reported with no limit, and the run succeeds.
 - One invalid row refuses the whole file, even if its segment would have been left out. So does a
   file with no segments, a target with too many photons in its usable segments, or an exposure
-  outside 1e-40 to 1e40 cm² s. No limits are printed then.
+  outside 1e-40 to 1e40 cm² s, even one so small that it rounds to 0. No limits are printed then.
 - Targets are reported in the order they first appear, each at the full confidence, with no
   correction for how many there are.
 - Spaces around a cell, and extra columns, are ignored. Case matters in names, since b Centauri and

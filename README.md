@@ -54,25 +54,52 @@ It exits with 1 for bad data, 2 for a wrong option or a file that can't be read,
 lost. NOTES.md has the finer rules, and says why a few upper limits are below the published tables'.
 
 ## What's proved
-- Each target is listed once. Its usable segments are exactly its own with good health and enough
-  altitude, so photon counts play no part in the choice. Its count, if one is given, is their sum.
-- An interval includes every strength that accepts the count in the belt, which is the table of
-  tested strengths and their accepted counts. Filling that table is only tested, and so is skipping
-  the strengths that are too far from the count to accept it.
-- No brightness limit is negative, and no lower limit is above its upper limit. Printing them is
-  only tested.
+The proofs take the C code's probabilities as they come, and cover runs that don't panic.
+
+- **Segments.** No segment is read twice. Each target is listed once. Its usable segments are
+  exactly its own with good health and enough altitude, so photon counts play no part in the choice.
+- **Left-out counts.** Whatever a left-out segment had counted, every target would be the same. The
+  report is written from the targets alone, and a run that succeeds prints exactly that report. The
+  order of the targets is only tested.
+- **Totals.** A target's count, background and `seconds` × `transmission` are the sums over its
+  usable segments. It has too many photons exactly when one of the first two is over a million. The
+  library's routine for adding floats is only tested.
+- **The belt,** which is the table of tested strengths and their accepted counts. Its rows are an
+  unbroken run of the tested strengths, which depend on the background alone. Each row holds the
+  counts accepted at its own strength, with the target's background and the user's confidence. They
+  hold at least the requested probability, and would fall short without one of their ends, unless
+  that ties for first place. No probability is above what the C code gave for that count and mean.
+  That they're the best-ranked counts is only tested.
+- **Where a belt stops.** It starts at 0 or at a strength that Chernoff's bound calls too faint, and
+  ends at one that the bound calls too bright. That the bound is worked out correctly, so that no
+  strength beyond those accepts the count, is only tested.
+- **Intervals.** A target's interval is read from such a belt, at its own count. It includes every
+  strength there that accepts the count, and each end is one step outside one that does, or is 0.
+- **Brightness.** Each limit times the exposure is its end of the interval, to a part in 10^14. No
+  limit is negative, the upper one is above 0, and the lower one isn't above it. A target only goes
+  without a limit if none of its usable segments let any light through. The proofs stop at the
+  numbers: rounding them to four digits, and the report's words and layout, are only tested.
+- **The sensitivity** is worked out from the target's background and the confidence, without its
+  count, and is divided by the same exposure. Its value is only tested.
 
 ## What's checked on every call
-- The counts accepted at a signal strength hold at least the requested probability. Counts are added
-  until they do, and the program stops with a panic if they never do. It's proved that the running
-  total is the exact sum for the counts that are returned. That those probabilities are right, and
-  never above the true ones, is only tested.
+The program stops with a panic, and prints no limits, if one of these fails.
+
+- The counts at a strength can reach the requested probability. They're added until they do, so the
+  proof above rests on this check.
+- Some strength in the belt accepts the count, and the strengths where the belt is cut off don't.
 - The C code returns as many numbers as were asked for, each from 0 to 1.
+- The sensitivity is above 0.
 
 ## What's only tested
-- The ranking, the intervals and the sensitivity, against the paper's tables and a slow model. The
-  intervals are also tested for coverage between tested strengths, and against a 40-digit reference.
-  slow/extremes.sh runs that reference at a million photons, with `PROGRAM` set to the built program.
-- That the belt and the sensitivity don't depend on the observed count.
-- Reading the file and the options, adding up background and exposure, the size of a brightness,
-  which inputs are refused, and the report.
+Besides what's named above:
+
+- That the probabilities are right and never above the true ones, and that the accepted counts truly
+  hold the confidence. Both are compared with a model, at generated means up to a million.
+- The ranking, the intervals and the sensitivity, against the paper's tables and a slow model, and
+  the intervals' coverage between tested strengths.
+- Whole reports for small generated flights, against the model, and with other left-out counts.
+- The built program, by test/reference.py, up to 50,000 photons. It checks intervals and brightness
+  in 40-digit arithmetic, and the sensitivity against a belt of its own in floats. slow/extremes.sh
+  runs it at a million photons, in about ten minutes, with `PROGRAM` set to the built program.
+- Reading the file and the options, and which rows and options are refused.
