@@ -78,6 +78,15 @@ test "a name can't put its own lines or colors in the report" with scenarios {
   })
 }
 
+test "names that look the same don't split a target or hide a repeated segment" with scenarios {
+  with_tool(() => {
+    cells = "38,good,600,7,4,0.8\n"
+    expect blocks_for("Cyg X-1,s1,{cells}Cyg\u{a0}X-1,s2,{cells}").contains("1.390 to 13.505")
+    expect run_on("A,mont\u{e9}e,{cells}A,monte\u{301}e,{cells}")
+      == refused(1, "line 3 repeats the segment on line 2")
+  })
+}
+
 test "bad data exits with 1, and prints no limits" with scenarios {
   with_tool(() => {
     expect run_on("") == refused(1, "there are no segments")
