@@ -58,3 +58,62 @@ test "two targets can share a segment's name, but one can't list it twice" {
   expect refusal(header + rows + "A ,s1,39,good,60,1,1,0.8")
     == "line 4 repeats the segment on line 2"
 }
+
+table Space | text: Str {
+  plain     | " "
+  no_break  | "\u{a0}"
+  thin      | "\u{2009}"
+  tab       | "\t"
+  padded    | "  "
+}
+
+table Invisible   | text: Str {
+  nothing         | ""
+  zero_width      | "\u{200b}"
+  soft_hyphen     | "\u{ad}"
+  left_to_right   | "\u{200e}"
+  byte_order_mark | "\u{feff}"
+}
+
+// These differ in case, in an accent, in a superscript or in having a space, which a reader can
+// see.
+table Sample  | text: Str {
+  plain       | "b2 Boo"
+  capital     | "B2 Boo"
+  accented    | "b2 Bo\u{f6}"
+  superscript | "b\u{b2} Boo"
+  joined      | "b2Boo"
+}
+
+// One of the ways that a keyboard, a catalog or a pasted page may write a name.
+data Spelling { sample: Sample, space: Space, invisible: Invisible, is_decomposed: Bool }
+
+fn Spelling.typed(self) -> Text {
+  letters = @sample.text.replace("\u{f6}", if @is_decomposed { "o\u{308}" } else { "\u{f6}" })
+  " {letters} ".char_list().map(char => "{char}").join(@invisible.text).replace(" ", @space.text)
+}
+
+test "a name is read as it looks, however it was typed" (target: Spelling, name: Spelling) {
+  segment = parse("{header}{target.typed()},{name.typed()},38,good,600,7,4,0.8")[0]
+  expect (segment.target, segment.name) == (target.sample.text, name.sample.text)
+}
+
+test "a segment is a repeat exactly when its names look the same" (
+  first: Spelling,
+  second: Spelling,
+) {
+  (before, after) = each(("A,", ""), ("", ",s1"))
+  rows = [first, second].map(name => "{before}{name.typed()}{after},38,good,600,7,4,0.8\n")
+  expect refusal(header + rows.join(""))
+    == if first.sample == second.sample {
+      "line 3 repeats the segment on line 2"
+    } else {
+      "accepted"
+    }
+}
+
+test "a name with nothing to see is blank" (space: Space, invisible: Invisible) {
+  blank = "{invisible.text}{space.text}{invisible.text}"
+  (names, column) = each(("{blank},s1", "target"), ("A,{blank}", "segment"))
+  expect refusal("{header}{names},38,good,600,7,4,0.8") == "{column}: can't be blank, on line 2"
+}
