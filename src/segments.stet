@@ -4,7 +4,7 @@ import unicode
 
 pub type Health = good | bad
 
-type Name = Text where not unicode.trim(it).is_empty(), "can't be blank"
+type Name = Text where not as_seen(it).is_empty(), "can't be blank"
 pub type Kilometers = F64 where it.is_finite(), "has to be a number"
 type Count = Int where it >= 0, "has to be a whole number, 0 or more"
 type Amount = F64 where 0.0 <= it <= F64.max_value(), "has to be 0 or more"
@@ -54,11 +54,7 @@ pub fn parse(text: Str) -> List<Segment> {
     typed = reader.decode<Segment>(csv.RecordOptions { trim_cells: true })
 
     // allow(slow-guard): names are short
-    segment = Segment {
-      ..typed,
-      target: unicode.trim(typed.target),
-      name: unicode.trim(typed.name),
-    }
+    segment = Segment { ..typed, target: as_seen(typed.target), name: as_seen(typed.name) }
 
     key = (segment.target, segment.name)
     if lines.get(key) is some(earlier_line) { fail Problem.repeated(reader.line, earlier_line) }
@@ -68,4 +64,11 @@ pub fn parse(text: Str) -> List<Segment> {
 
   if segments.is_empty() { fail Problem.no_segments }
   segments
+}
+
+// Gives a name one spelling, whatever spaces, invisible characters or encoding of its accents it
+// was typed with. Unlike `unicode.name_key`, this keeps its case.
+fn as_seen(typed: Str) -> Text {
+  visible = Text.from_chars(typed.chars.filter(char => not unicode.is_default_ignorable(char)))
+  unicode.words(unicode.nfc(visible)).join(" ")
 }
