@@ -117,3 +117,9 @@ test "a name with nothing to see is blank" (space: Space, invisible: Invisible) 
   (names, column) = each(("{blank},s1", "target"), ("A,{blank}", "segment"))
   expect refusal("{header}{names},38,good,600,7,4,0.8") == "{column}: can't be blank, on line 2"
 }
+
+test "two extra columns can have the same name" {
+  text = "target,segment,altitude_km,health,seconds,counts,background,error,transmission,error\n"
+    + "A,s1,38,good,600,7,4,0.2,0.8,0.01\n"
+  expect parse(text) == parse(header + "A,s1,38,good,600,7,4,0.8")
+}
