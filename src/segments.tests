@@ -123,3 +123,54 @@ test "two extra columns can have the same name" {
     + "A,s1,38,good,600,7,4,0.2,0.8,0.01\n"
   expect parse(text) == parse(header + "A,s1,38,good,600,7,4,0.8")
 }
+
+type Extra = error | note | name
+
+// The spaces around a heading, which don't make it another column's.
+table Padding | text: Str {
+  bare        | ""
+  space       | " "
+  tab         | "\t"
+}
+
+const sample_row = "A,s1,38,good,600,7,4,0.8"
+
+// Returns the sample row's file, with more columns put in at these places.
+fn with_columns(added: [(u8, Text)]) -> Text {
+  var headings = header.trim().split(',').map(heading => "{heading}")
+  var cells = sample_row.split(',').list()
+  for (place, heading) in added {
+    at = Int(place) % (cells.size + 1)
+    headings.insert(at, heading)
+    cells.insert(at, "1")
+  }
+
+  "{headings.join(",")}\n{cells.join(",")}\n"
+}
+
+test "no extra columns change what's read" (extras: List<(u8, Padding, Extra?)>) {
+  added = extras.map(((place, padding, extra)) => (place, "{padding.text}{extra?.name else ""}"))
+  expect parse(with_columns(added)) == parse(header + sample_row)
+}
+
+test "a column that's used can't appear twice" (place: u8, first: Padding, second: Padding) {
+  for column in header.trim().split(',') {
+    text = with_columns([(place, "?")]).replace(column, "{first.text}{column}")
+    expect refusal(text.replace("?", "{second.text}{column}")) == "two columns are named {column}"
+  }
+}
+
+test "broken CSV is refused at its own line, even after good rows" {
+  (row, kind): (Str, csv.ErrorKind) = each(
+    ("A,s2,38,good,600,7,4", :wrong_cell_count),
+    ("A,s2,38,good,600,7,4,0.8,9", :wrong_cell_count),
+    ("A,s2,38,good,600,7,4,\"0.8", :unclosed_quote),
+    ("A,\"s2,38,good,600,7,4,0.8\n{sample_row}\n", :unclosed_quote),
+    ("A,s\"2,38,good,600,7,4,0.8", :bare_quote),
+    ("A,\"s\"2,38,good,600,7,4,0.8", :text_after_quote),
+    ("A,s2,38,good,600,7,4,0.8\r", :bare_cr),
+  )
+
+  expect refusal("{header}\"B\r\nC\",s1,38,good,600,7,4,0.8\n\n{row}")
+    == "{csv.ParseError { line: 5, kind }}"
+}
