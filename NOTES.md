@@ -39,7 +39,8 @@
   outside 1e-40 to 1e40 cm² s, even one so small that it rounds to 0. No limits are printed then.
 - Targets are reported in the order they first appear, each at the full confidence, with no
   correction for how many there are.
-- Spaces around a cell, and extra columns, are ignored.
+- Spaces around a cell are ignored. So are extra columns, whatever their names, but a column that's
+  used can't appear twice.
 - In a name, any run of spaces of any kind is one space, invisible characters are dropped, and an
   accent is the same however it's encoded. Every other difference counts, including case, since
   b Centauri and B Centauri are different stars.

@@ -24,12 +24,13 @@ pub data Segment {
 
 Segment is csv.Csv { name as "segment" }
 
-pub type Problem = no_segments | repeated(line: Int, earlier_line: Int)
+pub type Problem = no_segments | repeated_column(Text) | repeated(line: Int, earlier_line: Int)
 
 Problem is Shown {
   fn text(self) -> LogLine {
     match self {
       :no_segments => "there are no segments"
+      :repeated_column(column) => "two columns are named {column}"
       :repeated(line, earlier_line) => "line {line} repeats the segment on line {earlier_line}"
     }
   }
@@ -46,24 +47,53 @@ pub fn parse(text: Str) -> List<Segment> {
     }
   }
 
-  var reader = csv.named_reader(text, ','), segments = List<Segment>()
-  var lines = Map<(Text, Text), Int>()
-  while reader.next() {
+  var segments = List<Segment>(), lines = Map<(Text, Text), Int>()
+  for (line, typed) in read_rows(text) {
     invariant every earlier in segments { lines.has((earlier.target, earlier.name)) }
-
-    typed = reader.decode<Segment>(csv.RecordOptions { trim_cells: true })
 
     // allow(slow-guard): names are short
     segment = Segment { ..typed, target: as_seen(typed.target), name: as_seen(typed.name) }
 
     key = (segment.target, segment.name)
-    if lines.get(key) is some(earlier_line) { fail Problem.repeated(reader.line, earlier_line) }
-    lines[key] = reader.line
+    if lines.get(key) is some(earlier_line) { fail Problem.repeated(line, earlier_line) }
+    lines[key] = line
     segments.push(segment)
   }
 
   if segments.is_empty() { fail Problem.no_segments }
   segments
+}
+
+// Returns each row as it was typed, with the number of its line.
+fn read_rows(text: Str) -> List<(Int, Segment)> {
+  // Extra columns may share a name. `check_columns` sees that the others don't.
+  var reader = csv.named_line_reader_with(csv.Options {
+    header_rules: csv.HeaderRules { duplicate_names: :first },
+    max_row_bytes: text.size + 1,  // no limit, since it's all in memory already
+  })
+
+  var rows = List<(Int, Segment)>()
+  for line in text.split_inclusive('\n') {
+    match reader.add_line(line) {
+      :row => {
+        if rows.is_empty() { check_columns(reader.names) }
+        rows.push((reader.line, reader.decode<Segment>(csv.RecordOptions { trim_cells: true })))
+      }
+      :need_input => {}
+      :invalid(kind) => fail csv.ParseError { line: reader.error_line(), kind }
+    }
+  }
+
+  if reader.end() is :invalid(kind) { fail csv.ParseError { line: reader.error_line(), kind } }
+  rows
+}
+
+fn check_columns(headings: [Text]) {
+  for column in csv.column_names<Segment>() {
+    if headings.count(heading => heading.trim() == column) > 1 {
+      fail Problem.repeated_column(column)
+    }
+  }
 }
 
 // Gives a name one spelling, whatever spaces, invisible characters or encoding of its accents it
