@@ -174,3 +174,14 @@ test "broken CSV is refused at its own line, even after good rows" {
   expect refusal("{header}\"B\r\nC\",s1,38,good,600,7,4,0.8\n\n{row}")
     == "{csv.ParseError { line: 5, kind }}"
 }
+
+test "spaces around a quoted cell are ignored too" {
+  (before, after) = each((" ", ""), ("", " "), ("\t ", " \t"))
+  quoted = [header.trim(), sample_row].map(line => {
+    line.split(',').map(cell => "{before}\"{cell}\"{after}").join(",")
+  })
+
+  expect parse(quoted.join("\n")) == parse(header + sample_row)
+  expect parse("{header}A,{before}\"dawn, east\"{after},38,good,600,7,4,0.8")[0].name
+    == "dawn, east"
+}
