@@ -68,6 +68,7 @@ pub fn parse(text: Str) -> List<Segment> {
 fn read_rows(text: Str) -> List<(Int, Segment)> {
   // Extra columns may share a name. `check_columns` sees that the others don't.
   var reader = csv.named_line_reader_with(csv.Options {
+    leniency: csv.Leniency { trim_around_quotes: true },
     header_rules: csv.HeaderRules { duplicate_names: :first },
     max_row_bytes: text.size + 1,  // no limit, since it's all in memory already
   })
