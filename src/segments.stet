@@ -47,6 +47,13 @@ pub fn parse(text: Str) -> List<Segment> {
     }
   }
 
+  // Every row that's read is kept, whatever it counted, and nothing but its names is changed.
+  claim if succeeds {
+    last read_rows returned rows and result.size == rows.size and every at, row in rows {
+      identical(row.1, Segment { ..result[at], target: row.1.target, name: row.1.name })
+    }
+  }
+
   var segments = List<Segment>(), lines = Map<(Text, Text), Int>()
   for (line, typed) in read_rows(text) {
     invariant every earlier in segments { lines.has((earlier.target, earlier.name)) }
@@ -66,6 +73,8 @@ pub fn parse(text: Str) -> List<Segment> {
 
 // Returns each row as it was typed, with the number of its line.
 fn read_rows(text: Str) -> List<(Int, Segment)> {
+  claim if succeeds { result.size == csv.LineReader.decode.calls.size }
+
   // Extra columns may share a name. `check_columns` sees that the others don't.
   var reader = csv.named_line_reader_with(csv.Options {
     leniency: csv.Leniency { trim_around_quotes: true },
