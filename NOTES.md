@@ -6,6 +6,11 @@
   speaks only of the ranking, so this program doesn't. It shows where fewer photons are seen than
   background predicts: for 0 photons over a background of 3, their 90% table has 1.08, and this
   program has 0.955. Both hold the requested probability.
+- **Should an interval take in strengths between the tested ones?** The spec speaks of tested
+  strengths, so it doesn't. A count can be accepted in a sliver that they step over: 4 photons over
+  15 give "at most 0.975" at 90%, though 1.2363 to 1.2365 accept them too. Intervals still catch the
+  true signal often enough wherever that was tried. Exact ends would mean solving for each change in
+  the accepted counts.
 - **What is a brightness?** The spec gives no unit. It's taken to be photons/cm²/s above the
   atmosphere, so each segment also gives its live time, and the user gives the collecting area.
 - **Is the background known exactly?** It's taken to be, as are the transmission and the area. No

@@ -109,8 +109,8 @@ pub fn Belt.new(background: Background, confidence: Confidence, counts: Counts) 
   }
 }
 
-// The strengths that accept a count can have gaps, which the interval spans. The true ends lie
-// between tested strengths, so each is rounded outward to the next one.
+// The strengths that accept a count can have gaps, which the interval spans. Each end is rounded
+// outward to the next tested strength. A run that's narrower than a step can still be missed.
 pub fn Belt.interval(self, count: Size) -> Interval {
   require @counts.has(count)
 

@@ -81,6 +81,23 @@ test "intervals catch the true signal often enough, even between tested strength
   }
 }
 
+// NOTES.md has an open question about this case.
+test "a strength that accepts a count beyond its interval is still caught often enough" {
+  belt = Belt.new(15.0, 0.9, Counts { first: 0, end: 40 })
+  truth = 1.2365
+  expect model.accepted(truth, 15.0, 0.9).has(4) and belt.interval(4).upper == 0.975
+
+  var coverage = 0.0
+  for count in 0..40 {
+    found = belt.interval(count)
+    if F64(found.lower) <= truth <= F64(found.upper) {
+      coverage += model.probability(count, truth + 15.0)
+    }
+  }
+
+  expect coverage >= 0.9
+}
+
 test "a count's interval is the same whichever part of the belt is built" {
   background: Background = each(2.5, 1590.0)
   first = whole_part(background)
