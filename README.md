@@ -56,8 +56,10 @@ lost. NOTES.md has the finer rules, and says why a few upper limits are below th
 ## What's proved
 The proofs take the C code's probabilities as they come, and cover runs that don't panic.
 
-- **Segments.** No segment is read twice. Each target is listed once. Its usable segments are
-  exactly its own with good health and enough altitude, so photon counts play no part in the choice.
+- **Segments.** Every row that's read is kept, and no two have the same target and segment names.
+  Each target is listed once. Its usable segments are exactly its own with good health and enough
+  altitude, so photon counts play no part in the choice. Turning the file into rows, and deciding
+  which spellings are the same name, are only tested.
 - **Left-out counts.** Whatever a left-out segment had counted, every target would be the same. The
   report is written from the targets alone, and a run that succeeds prints exactly that report. The
   order of the targets is only tested.
@@ -67,9 +69,11 @@ The proofs take the C code's probabilities as they come, and cover runs that don
 - **The belt,** which is the table of tested strengths and their accepted counts. Its rows are an
   unbroken run of the tested strengths, which depend on the background alone. Each row holds the
   counts accepted at its own strength, with the target's background and the user's confidence. They
-  hold at least the requested probability, and would fall short without one of their ends, unless
-  that ties for first place. No probability is above what the C code gave for that count and mean.
-  That they're the best-ranked counts is only tested.
+  hold at least the requested probability. No probability is above what the C code gave for that
+  count and mean. That they're the best-ranked counts is only tested.
+- **No more counts than needed.** A row's counts would fall short without one of their ends. That's
+  only tested where the lowest of them ties for first place. It always does at a strength of 0,
+  which is the row that decides whether a source is detected.
 - **Where a belt stops.** It starts at 0 or at a strength that Chernoff's bound calls too faint, and
   ends at one that the bound calls too bright. That the bound is worked out correctly, so that no
   strength beyond those accepts the count, is only tested.
@@ -77,8 +81,8 @@ The proofs take the C code's probabilities as they come, and cover runs that don
   strength there that accepts the count, and each end is one step outside one that does, or is 0.
 - **Brightness.** Each limit times the exposure is its end of the interval, to a part in 10^14. No
   limit is negative, the upper one is above 0, and the lower one isn't above it. A target only goes
-  without a limit if none of its usable segments let any light through. The proofs stop at the
-  numbers: rounding them to four digits, and the report's words and layout, are only tested.
+  without a limit if none of its usable segments let any light through. The proofs stop before
+  printing. That each number is printed in its own place, rounded outward, is only tested.
 - **The sensitivity** is worked out from the target's background and the confidence, without its
   count, and is divided by the same exposure. Its value is only tested.
 
@@ -102,4 +106,4 @@ Besides what's named above:
 - The built program, by test/reference.py, up to 50,000 photons. It checks intervals and brightness
   in 40-digit arithmetic, and the sensitivity against a belt of its own in floats. slow/extremes.sh
   runs it at a million photons, in about ten minutes, with `PROGRAM` set to the built program.
-- Reading the file and the options, and which rows and options are refused.
+- Reading the options, and which rows and options are refused.
