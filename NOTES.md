@@ -1,30 +1,7 @@
 # Notes
 
 ## Open questions
-- **Should upper limits be smoothed over the background, as in the published tables?** Feldman and
-  Cousins lengthen a few intervals so that an upper limit never rises with the background. The spec
-  speaks only of the ranking, so this program doesn't. It shows where fewer photons are seen than
-  background predicts: for 0 photons over a background of 3, their 90% table has 1.08, and this
-  program has 0.955. Both hold the requested probability. At a low confidence such a limit can be
-  tiny: the same case gives "at most 0.005" at 50%.
-- **Should an interval take in strengths between the tested ones?** The spec speaks of tested
-  strengths, so it doesn't. A count can be accepted in a sliver that they step over: 4 photons over
-  15 give "at most 0.975" at 90%, though 1.2363 to 1.2365 accept them too. Intervals still catch the
-  true signal often enough wherever that was tried. Exact ends would mean solving for each change in
-  the accepted counts.
-- **What is a brightness?** The spec gives no unit. It's taken to be photons/cm²/s above the
-  atmosphere, so each segment also gives its live time, and the user gives the collecting area.
-- **Is the background known exactly?** It's taken to be, as are the transmission and the area. No
-  systematic uncertainty enters a limit. It can decide a result: at 90%, 7 photons are an upper
-  limit over a background of 3.9, and a detection over 3.8.
-- **Should a segment with a transmission of 0 be used?** The spec chooses by altitude and health
-  alone, so it is, and it adds its counts and background but no exposure. Its photons can then make
-  a detection: 0 over 0.5 in a clear segment, and 10 over 4 in an opaque one, give 1.475 to 12.005.
-  It could be left out instead.
-- **Should the file have to end with a line break?** CSV needn't, so it doesn't. But a file that's
-  cut short inside its last number then passes, as when a transmission of 0.75 is read as 0.7.
-- **Should a segment that's left out have to be valid?** It has to, so a bad segment with no live
-  time or no count refuses the file. Its measurements could go unread instead.
+None.
 
 ## Rules that must always hold
 1. A segment is accepted by its altitude and instrument health alone, never by its photon count.
@@ -35,8 +12,25 @@
 5. No brightness limit is negative, and no lower limit is above its upper limit.
 6. The method is fixed before the counts are seen: the tested strengths, the counts that each
    accepts and the expected sensitivity don't depend on what was observed.
+7. Nothing that a left-out segment measured can change the report, or whether there is one.
+8. No limit is ever worked out from a missing or invalid measurement, and no segment is left out for
+   having one.
+9. A caution changes nothing else in the report, and no exit status.
 
 ## Other rules
+- Upper limits aren't smoothed over the background, as a few in the published tables are. At a low
+  confidence one can be tiny: 0 photons over 3 give "at most 0.005" at 50%.
+- An interval rests on the tested strengths alone, even if they step over a sliver that accepts the
+  count: 4 photons over 15 give "at most 0.975" at 90%, though 1.2363 to 1.2365 accept them too.
+- Brightness is in photons/cm²/s above the atmosphere.
+- The `background` column, the transmission and the area are taken as exact, so no systematic
+  uncertainty enters a limit.
+- A file needn't end with a line break.
+- A segment with a transmission of 0 is used like any other. It adds its counts and background, but
+  no exposure.
+- A target with a limit gets a caution for each used segment with a transmission of exactly 0, in
+  the file's order. It then gets one if twice the upper end of its signal is less than its
+  sensitivity in photons, both as printed. A target with no limit gets none.
 - Signal strengths are tested every 0.005 photons. Once signal plus background reaches 1,600, the
   step grows with its square root, to 0.25 at a million.
 - With no signal, all counts up to the background tie for first place, and all are accepted.

@@ -51,7 +51,14 @@ can have up to a million counted photons, and as many of background. A faint one
 of a second, and the largest about a minute.
 
 It exits with 1 for bad data, 2 for a wrong option or a file that can't be read, and 3 if output was
-lost. NOTES.md has the finer rules, and says why a few upper limits are below the published tables'.
+lost. A file needn't end with a line break, so one that's cut inside its last number can't be
+noticed: a transmission of 0.75 that's cut to 0.7 is read as 0.7. NOTES.md has the finer rules.
+
+## Comparing with the published tables
+Upper limits aren't smoothed over the background. Feldman and Cousins lengthen a few intervals so
+that an upper limit never rises with the background, and this program doesn't. It shows where fewer
+photons are seen than background predicts: for 0 photons over a background of 3, their 90% table has
+1.08, and this program has 0.955. Both hold the requested probability.
 
 ## What's proved
 The proofs take the C code's probabilities as they come, and cover runs that don't panic.
