@@ -71,6 +71,39 @@ test "the count in a segment that's left out changes nothing" with scenarios {
   })
 }
 
+test "dropouts and resets are listed as left out, and the rest get limits" with scenarios {
+  rows = """
+    Cyg X-1,ascent,29.4,good,900,-999,NaN,n/a
+    Cyg X-1,night-1,38.6,good,3600,3,1.8,0.74
+    Cyg X-1,dropout,,bad,,,,
+    Cyg X-1,reset,38.3,bad,0,0,0,0.72
+    Cyg X-1,night-2,38.1,good,4200,4,2.2,0.71
+    Crab,descent,20,bad,0,,,
+    Crab,lost,NaN,bad,600,2,1,0.8
+    """
+
+  with_tool(() => {
+    expect blocks_for(rows) == """
+      Cyg X-1
+        segments     2 of 5 used
+        left out     ascent (too low)
+        left out     dropout (bad instrument health)
+        left out     reset (bad instrument health)
+        photons      7 counted, 4 expected from background
+        signal       at most 8.535 photons
+        brightness   at most 3.024e-5 photons/cm²/s
+        sensitivity  1.708e-5 photons/cm²/s (4.82 photons)
+
+      Crab
+        segments  0 of 2 used
+        left out  descent (too low, and bad instrument health)
+        left out  lost (bad instrument health)
+        no limit  no segment is usable
+
+      """
+  })
+}
+
 test "a name can't put its own lines or colors in the report" with scenarios {
   with_tool(() => {
     blocks = blocks_for("\"A\nB\x1b[31m\",\"s\n1\",20,good,600,7,4,0.8")
