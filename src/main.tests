@@ -1,4 +1,5 @@
 // These tests run the real main, and the real C code, on a simulated machine.
+import csv
 import server/scenarios { CommandResult, run_command, start_command }
 import ./model
 
@@ -183,28 +184,131 @@ type Flight = List<Observation> where 1 <= it.size <= 5
 fn Observation.is_usable(self) -> Bool { @is_healthy and @height != :below }
 fn Observation.seconds(self) -> Int { 60 * Int(@minutes) + 1 }
 
-fn Observation.row(self, name: Int, counts: Int) -> Text {
-  altitude = ["34.99", "35", "41"][Int(@height)]
-  health = if @is_healthy { "good" } else { "bad" }
-  "{@star.name},s{name},{altitude},{health},{@seconds()},{counts},"
-    + "{F64(@background) / 4.0},{F64(@transmission) / 4.0}\n"
+fn Observation.measured(self) -> Text {
+  "{@seconds()},{@counts},{F64(@background) / 4.0},{F64(@transmission) / 4.0}"
 }
 
-test "no count in a segment that's left out changes a byte of the output" (
+fn Observation.row(self, name: Int, measured: Str) -> Text {
+  altitude = ["34.99", "35", "41"][Int(@height)]
+  health = if @is_healthy { "good" } else { "bad" }
+  "{@star.name},s{name},{altitude},{health},{measured}\n"
+}
+
+type Cell = empty | whole(Int) | float(F64) | quoted(Text)
+
+fn Cell.typed(self) -> Text {
+  match self {
+    :empty => ""
+    :whole(number) => "{number}"
+    :float(number) => "{number}"
+    :quoted(text) => "\"" + text.replace("\"", "\"\"") + "\""
+  }
+}
+
+test "nothing that a left-out segment measured changes a byte of the output" (
   observations: Flight,
-  other_counts: [Size; 5],
+  other_cells: [[Cell; 4]; 5],
 ) with scenarios {
   set_time_limit(120s)
   var seen = "", imagined = ""
   for index, observation in observations {
-    seen.add(observation.row(index, observation.counts))
-    counts = if observation.is_usable() { observation.counts } else { other_counts[index] }
-    imagined.add(observation.row(index, counts))
+    own = observation.measured()
+    other = other_cells[index].map(cell => cell.typed()).join(",")
+    seen.add(observation.row(index, own))
+    imagined.add(observation.row(index, if observation.is_usable() { own } else { other }))
   }
 
   with_tool(() => {
     outcome = run_on(seen)
     expect outcome.exit_code == 0 and run_on(imagined) == outcome
+  })
+}
+
+// Each of these has one missing or invalid measurement, in the column that's named beside it.
+const faulty_measurements: List<(Text, Text)> = [
+  (",7,4,0.8", "seconds"),
+  ("0,7,4,0.8", "seconds"),
+  ("600,,4,0.8", "counts"),
+  ("600,-999,4,0.8", "counts"),
+  ("600,7,,0.8", "background"),
+  ("600,7,NaN,0.8", "background"),
+  ("600,7,4,", "transmission"),
+  ("600,7,4,n/a", "transmission"),
+]
+
+const unknown_altitudes: List<Text> = ["", "no fix", "20 km", "NaN", "inf", "-inf", "-1e999"]
+
+test "a left-out segment's reason comes from its altitude and health alone" with scenarios {
+  var reasons: List<(Text, Text)> = [
+    ("34.99,good", "too low"),
+    ("35,bad", "bad instrument health"),
+    ("34.99,bad", "too low, and bad instrument health"),
+    ("-999,bad", "too low, and bad instrument health"),
+    (" \"+2e1\" , bad", "too low, and bad instrument health"),
+  ]
+
+  reasons += unknown_altitudes.map(altitude => ("{altitude},bad", "bad instrument health"))
+  with_tool(() => {
+    for (conditions, reason) in reasons {
+      for (measured, _) in faulty_measurements {
+        expect blocks_for("A,s1,{conditions},{measured}").contains("left out  s1 ({reason})\n")
+      }
+    }
+  })
+}
+
+// Expects the file to be refused for a cell in this row, which follows a dropout and a valid row.
+fn expect_refused(row: Str, column: Str) {
+  outcome = run_on("Crab,dropout,,bad,,,,\nCrab,dawn,38,good,600,2,1,0.8\n{row}\n")
+  expect outcome.exit_code == 1 and outcome.stdout == ""
+  expect outcome.stderr.starts_with("faint: {column}: ")
+  expect outcome.stderr.ends_with(", on line 4\n")
+}
+
+test "a usable segment with a faulty measurement is refused, and not left out" with scenarios {
+  with_tool(() => {
+    for (measured, column) in faulty_measurements {
+      expect_refused("Crab,edge,35,good,{measured}", column)
+    }
+
+    expect run_on("Crab,low,34.9,good,600,,1,0.8\nCrab,edge,35,good,600,,1,0.8\n")
+      == refused(1, "counts: is empty, but must be a whole number, on line 3")
+  })
+}
+
+test "good health needs a valid altitude" with scenarios {
+  with_tool(() => {
+    for altitude in unknown_altitudes {
+      expect_refused("Crab,no-fix,{altitude},good,600,2,1,0.8", "altitude_km")
+    }
+  })
+}
+
+test "a left-out segment still needs its own names, a health and all its cells" with scenarios {
+  with_tool(() => {
+    expect_refused(",reset,,bad,,,,", "target")
+    expect_refused("Crab,,20,good,,,,", "segment")
+    expect_refused("Crab,reset,20,,,,,", "health")
+    expect_refused("Crab,reset,20,broken,,,,", "health")
+    expect run_on("Crab,dawn,38,good,600,2,1,0.8\nCrab,dawn,,bad,,,,\n")
+      == refused(1, "line 3 repeats the segment on line 2")
+    for row in ["Crab,reset,,bad,,,", "Crab,reset,,bad,,,,,"] {
+      expect run_on(row) == refused(1, "{csv.ParseError { line: 2, kind: :wrong_cell_count }}")
+    }
+  })
+}
+
+test "each column has to be there once, even if every segment is left out" with scenarios {
+  with_tool(() => {
+    for column in header.trim().split(',') {
+      expect run_command(method, input: header.replace(column, "x") + "A,s1,,bad,,,,") == refused(
+        1,
+        "{column}: there's no column with this name (no field matches 'x'), on line 2",
+      )
+
+      expect run_command(method, input: "{header.trim()},{column}\nA,s1,,bad,,,,,")
+        == refused(1, "two columns are named {column}")
+    }
   })
 }
 
@@ -238,7 +342,9 @@ test "each target's printed limits are the model's, for its own usable segments"
   area_cm2 = (F64(area) + 1.0) / 8.0
   confidence = if is_strict { 0.95 } else { 0.6827 }
   var input = "{header}"
-  for index, observation in observations { input.add(observation.row(index, observation.counts)) }
+  for index, observation in observations {
+    input.add(observation.row(index, observation.measured()))
+  }
 
   with_tool(() => {
     outcome =
