@@ -42,9 +42,13 @@ None.
   by about 1%. It's also why photons and confidence have upper bounds.
 - A segment exactly at the minimum altitude is used.
 - A target with no usable segment, or no exposure, is reported with no limit, and the run succeeds.
-- One invalid row refuses the whole file, even if its segment would have been left out. So does a
-  file with no segments, a target with too many photons in its usable segments, or an exposure
-  outside 1e-40 to 1e40 cm² s, even one so small that it rounds to 0. No limits are printed then.
+- A bad segment whose altitude isn't a finite number is left out for "bad instrument health" alone.
+- Even a left-out row has to be well-formed CSV in UTF-8, with both names, a valid health and a cell
+  for each column. So text with a comma or a quote in it has to be quoted. Every column has to be
+  there, even if every segment is left out.
+- One invalid row refuses the whole file. So does a file with no segments, a target with too many
+  photons in its usable segments, or an exposure outside 1e-40 to 1e40 cm² s, even one so small that
+  it rounds to 0. No limits are printed then.
 - Targets are reported in the order they first appear, each at the full confidence, with no
   correction for how many there are.
 - Plain spaces and tabs around a cell are ignored. So are extra columns, whatever their names, but a

@@ -46,6 +46,10 @@ file, it reads standard input. The input is CSV with these columns, in any order
 | `background` | Photons expected in the segment with no source. |
 | `transmission` | The share of the source's light that survives the atmosphere, from 0 to 1. |
 
+In a segment that's left out, the last four cells may be empty or hold any text. With bad health, so
+may the altitude, as in `Cyg X-1,dropout,,bad,,,,`. A missing or invalid measurement in a usable
+segment refuses the file.
+
 Brightness is the signal divided by the area and by the sum of `seconds` × `transmission`. A target
 can have up to a million counted photons, and as many of background. A faint one takes about a tenth
 of a second, and the largest about a minute.
@@ -65,11 +69,13 @@ The proofs take the C code's probabilities as they come, and cover runs that don
 
 - **Segments.** Every row that's read is kept, and no two have the same target and segment names.
   Each target is listed once. Its usable segments are exactly its own with good health and enough
-  altitude, so photon counts play no part in the choice. Turning the file into rows, and deciding
-  which spellings are the same name, are only tested.
-- **Left-out counts.** Whatever a left-out segment had counted, every target would be the same. The
-  report is written from the targets alone, and a run that succeeds prints exactly that report. The
-  order of the targets is only tested.
+  altitude, so no measurement plays a part in the choice, even a missing one. Each has the
+  measurements that were read for it, all in range. Turning the file into rows and cells into
+  numbers, deciding which spellings are the same name, and which reason a left-out segment is given,
+  are only tested.
+- **Left-out segments.** Their measurements are never read as numbers or kept, so they can't refuse
+  the file or reach a target. The report is written from the targets alone, and a run that succeeds
+  prints exactly that report. The order of the targets is only tested.
 - **Totals.** A target's count, background and `seconds` × `transmission` are the sums over its
   usable segments. It has too many photons exactly when one of the first two is over a million. The
   library's routine for adding floats is only tested.
@@ -109,7 +115,7 @@ Besides what's named above:
   hold the confidence. Both are compared with a model, at generated means up to a million.
 - The ranking, the intervals and the sensitivity, against the paper's tables and a slow model, and
   the intervals' coverage between tested strengths.
-- Whole reports for small generated flights, against the model, and with other left-out counts.
+- Whole reports for small generated flights, against the model, and with other left-out cells.
 - The built program, by test/reference.py, up to 50,000 photons. It checks intervals and brightness
   in 40-digit arithmetic, and the sensitivity against a belt of its own in floats. slow/extremes.sh
   runs it at a million photons, in about ten minutes, with `PROGRAM` set to the built program.

@@ -17,16 +17,15 @@ OutOfRange is Shown {
 }
 
 pub fn write(segments: [Segment], method: Method) -> Text {
-  // The report is written from the targets alone, which don't have the counts that were left out.
+  // The report is written from the targets alone.
   claim before write_targets(given, chosen) {
-    identical(given, targets.sort_into_targets(segments, method.min_altitude_km))
-      and identical(chosen, method)
+    identical(given, targets.sort_into_targets(segments)) and identical(chosen, method)
   }
 
   claim if succeeds { last write_targets returned report and result == report }
   claim fails == (write_targets failed _)
 
-  write_targets(targets.sort_into_targets(segments, method.min_altitude_km), method)
+  write_targets(targets.sort_into_targets(segments), method)
 }
 
 fn write_targets(sorted: [Target], method: Method) -> Text uses Libm {
@@ -72,7 +71,7 @@ fn target_rows(target: Target, method: Method) -> List<Row> {
   }
 
   // A target only goes without a limit if no light came through in any usable segment.
-  claim if succeeds and target.usable.any(segment => segment.transmission > 0.0) {
+  claim if succeeds and target.usable.any(segment => segment.measured.transmission > 0.0) {
     Limits.find returned some(_)
   }
 
@@ -100,7 +99,7 @@ fn target_rows(target: Target, method: Method) -> List<Row> {
   rows.push(("photons", photons_text(totals)))
   found = Limits.find(totals, method.area_cm2, method.confidence) else {
     // A tiny live time and transmission can multiply to 0 too.
-    if target.usable.any(segment => segment.transmission > 0.0) {
+    if target.usable.any(segment => segment.measured.transmission > 0.0) {
       fail limits.ExposureOutOfRange {}
     }
 

@@ -1,8 +1,8 @@
-// Reads a flight's observing segments from CSV.
+// Reads a flight's observing segments from CSV, and chooses the usable ones.
 import csv
 import unicode
 
-pub type Health = good | bad
+type Health = good | bad
 
 type Name = Text where not as_seen(it).is_empty(), "can't be blank"
 pub type Kilometers = F64 where it.is_finite(), "has to be a number"
@@ -11,18 +11,46 @@ type Amount = F64 where 0.0 <= it <= F64.max_value(), "has to be 0 or more"
 type Seconds = F64 where 0.0 < it <= F64.max_value(), "has to be above 0"
 type Share = F64 where 0.0 <= it <= 1.0, "has to be from 0 to 1"
 
-pub data Segment {
-  target: Name,
-  name: Name,
-  altitude_km: Kilometers,
-  health: Health,
+pub data Measurements {
   seconds: Seconds,  // live time on the target
   counts: Count,
   background: Amount,   // photons expected in this segment with no source
   transmission: Share,  // of the source's light, through the atmosphere
 }
 
-Segment is csv.Csv { name as "segment" }
+pub table Exclusion | reason: Str {
+  too_low           | "too low"
+  unhealthy         | "bad instrument health"
+  low_and_unhealthy | "too low, and bad instrument health"
+}
+
+// A segment that's left out has no measurements, so none can reach a limit or the report.
+pub type Status = usable(Measurements) | left_out(Exclusion)
+
+pub data Segment { target: Name, name: Name, status: Status }
+
+// A file needs all of these, even if no row's measurements are read.
+data Columns {
+  target: Text,
+  segment: Text,
+  altitude_km: Text,
+  health: Text,
+  seconds: Text,
+  counts: Text,
+  background: Text,
+  transmission: Text,
+}
+
+// A row is read in parts, since only its Entry always has to be valid.
+data Entry { target: Name, segment: Name, health: Health }
+data Altitude { altitude_km: Kilometers }
+
+Columns is csv.Csv
+Entry is csv.Csv
+Altitude is csv.Csv
+Measurements is csv.Csv
+
+const trimmed = csv.RecordOptions { trim_cells: true }
 
 pub type Problem = no_segments | repeated_column(Text) | repeated(line: Int, earlier_line: Int)
 
@@ -37,7 +65,7 @@ Problem is Shown {
 }
 
 // A segment that's listed twice is refused, since its photons would be counted twice.
-pub fn parse(text: Str) -> List<Segment> {
+pub fn parse(text: Str, min_km: Kilometers) -> List<Segment> {
   claim if succeeds { result.size > 0 }
   claim if succeeds {
     every i in 0..result.size {
@@ -54,8 +82,11 @@ pub fn parse(text: Str) -> List<Segment> {
     }
   }
 
+  // Each is judged by the minimum altitude that was given.
+  claim before exclusion(_, minimum) { identical(minimum, min_km) }
+
   var segments = List<Segment>(), lines = Map<(Text, Text), Int>()
-  for (line, typed) in read_rows(text) {
+  for (line, typed) in read_rows(text, min_km) {
     invariant every earlier in segments { lines.has((earlier.target, earlier.name)) }
 
     // allow(slow-guard): names are short
@@ -71,9 +102,12 @@ pub fn parse(text: Str) -> List<Segment> {
   segments
 }
 
-// Returns each row as it was typed, with the number of its line.
-fn read_rows(text: Str) -> List<(Int, Segment)> {
-  claim if succeeds { result.size == csv.LineReader.decode.calls.size }
+// Returns each row's segment, with its names as they were typed, and the number of its line.
+fn read_rows(text: Str, min_km: Kilometers) -> List<(Int, Segment)> {
+  claim if succeeds { result.size == read_segment.calls.size }
+  claim if succeeds {
+    every at, call in read_segment.calls { identical(call.result, result[at].1) }
+  }
 
   // Extra columns may share a name. `check_columns` sees that the others don't.
   var reader = csv.named_line_reader_with(csv.Options {
@@ -86,8 +120,8 @@ fn read_rows(text: Str) -> List<(Int, Segment)> {
   for line in text.split_inclusive('\n') {
     match reader.add_line(line) {
       :row => {
-        if rows.is_empty() { check_columns(reader.names) }
-        rows.push((reader.line, reader.decode<Segment>(csv.RecordOptions { trim_cells: true })))
+        if rows.is_empty() { check_columns(reader) }
+        rows.push((reader.line, read_segment(reader, min_km)))
       }
       :need_input => {}
       :invalid(kind) => fail csv.ParseError { line: reader.error_line(), kind }
@@ -98,12 +132,71 @@ fn read_rows(text: Str) -> List<(Int, Segment)> {
   rows
 }
 
-fn check_columns(headings: [Text]) {
-  for column in csv.column_names<Segment>() {
-    if headings.count(heading => heading.trim() == column) > 1 {
+fn read_segment(reader: csv.LineReader, min_km: Kilometers) -> Segment {
+  // The rule is asked about this row's own health and altitude.
+  claim before exclusion(conditions, _) {
+    last csv.LineReader.decode<Entry> returned entry and match conditions {
+      :good(km) => entry.health == :good and is_altitude_read(km)
+      :bad(some(km)) => entry.health == :bad and is_altitude_read(km)
+      :bad(none) => entry.health == :bad and csv.LineReader.decode<Altitude> failed _
+    }
+  }
+
+  // What a left-out segment measured isn't even parsed, so it can't refuse the file.
+  claim before csv.LineReader.decode<Measurements>(_, _) { last exclusion returned none }
+  claim if exclusion returned some(_) { succeeds }
+
+  // Only the rule leaves a segment out, and any other has the measurements that were read.
+  claim if succeeds {
+    last exclusion returned verdict and match result.status {
+      :left_out(why) => verdict == why
+      :usable(measured) => verdict is none
+        and last csv.LineReader.decode<Measurements> returned decoded
+        and identical(measured, decoded)
+    }
+  }
+
+  entry = reader.decode<Entry>(trimmed)
+  conditions: Conditions = match entry.health {
+    :good => :good(reader.decode<Altitude>(trimmed).altitude_km)
+    :bad => :bad(some(reader.decode<Altitude>(trimmed).altitude_km) catch _ { none })
+  }
+
+  status: Status = match exclusion(conditions, min_km) {
+    none => :usable(reader.decode<Measurements>(trimmed))
+    some(why) => :left_out(why)
+  }
+
+  Segment { target: entry.target, name: entry.segment, status }
+}
+
+spec fn is_altitude_read(km: Kilometers) -> Bool {
+  last csv.LineReader.decode<Altitude> returned decoded and identical(decoded.altitude_km, km)
+}
+
+// The instrument's health, with the altitude. That may be unknown if the health is bad.
+type Conditions = good(Kilometers) | bad(Kilometers?)
+
+// This is the whole rule for choosing segments, and it isn't given what they measured.
+fn exclusion(conditions: Conditions, min_km: Kilometers) -> Exclusion? {
+  claim (result is none) == (conditions is :good(km) and km >= min_km)
+
+  match conditions {
+    :good(km) if km >= min_km => none
+    :good(_) => :too_low
+    :bad(some(km)) if km < min_km => :low_and_unhealthy
+    :bad(_) => :unhealthy
+  }
+}
+
+fn check_columns(reader: csv.LineReader) {
+  for column in csv.column_names<Columns>() {
+    if reader.names.count(heading => heading.trim() == column) > 1 {
       fail Problem.repeated_column(column)
     }
   }
+
+  _ = reader.decode<Columns>(trimmed)  // This fails if one is missing.
 }
 
 // Gives a name one spelling, whatever spaces, invisible characters or encoding of its accents it

@@ -1,25 +1,52 @@
 const header = "target,segment,altitude_km,health,seconds,counts,background,transmission\n"
 
+fn segments_in(text: Str) -> List<Segment> { parse(text, 35.0) }
+
 fn refusal(text: Str) -> Text {
-  _ = parse(text) catch e { return "{e}" }
+  _ = segments_in(text) catch e { return "{e}" }
   "accepted"
 }
 
 test "columns are found by name, and other columns and stray spaces are ignored" {
   text = "\u{feff}counts, note, target, segment, health, altitude_km, seconds, background, transmission\r\n"
     + "7,calm, Cyg X-1\u{a0} ,s1, good, 38.5, 1.2e3, 4, 0.75\r\n"
-  expect parse(text) == [
+  expect segments_in(text) == [
     Segment {
       target: "Cyg X-1",
       name: "s1",
-      altitude_km: 38.5,
-      health: :good,
-      seconds: 1200.0,
-      counts: 7,
-      background: 4.0,
-      transmission: 0.75,
+      status: :usable(Measurements {
+        seconds: 1200.0,
+        counts: 7,
+        background: 4.0,
+        transmission: 0.75,
+      }),
     },
   ]
+}
+
+test "a segment has to be healthy, and at the minimum altitude or above" {
+  expect exclusion(:good(35.0), 35.0) is none
+  expect exclusion(:good(34.999), 35.0) == :too_low
+  expect exclusion(:bad(40.0), 35.0) == :unhealthy
+  expect exclusion(:bad(none), 35.0) == :unhealthy
+  expect exclusion(:bad(-0.1), 35.0) == :low_and_unhealthy
+}
+
+test "other counts never change which segments are used" (
+  rows: List<(Bool, Health, u8, u32, u32)>,
+) {
+  var seen = "{header}{sample_row}\n", imagined = "{header}{sample_row}\n"
+  for index, (is_crab, health, altitude, counts, other_counts) in rows {
+    target = if is_crab { "Crab" } else { "Vela" }
+    seen.add("{target},{index},{altitude},{health.name},100,{counts},1.5,0.5\n")
+    imagined.add("{target},{index},{altitude},{health.name},100,{other_counts},1.5,0.5\n")
+  }
+
+  expect usable_names(seen) == usable_names(imagined)
+}
+
+fn usable_names(text: Str) -> List<Text> {
+  segments_in(text).filter(segment => segment.status is :usable(_)).map(segment => segment.name)
 }
 
 test "a cell that's out of range is refused, with its line and column" {
@@ -39,7 +66,7 @@ test "a cell that's out of range is refused, with its line and column" {
     ("A,s1,38,good,600,7,4,80", "transmission"),
   )
 
-  expect parse(header + row) fails csv.RecordError { line: 2, .. }
+  expect segments_in(header + row) fails csv.RecordError { line: 2, .. }
   expect refusal(header + row).contains(column)
 }
 
@@ -49,12 +76,12 @@ test "a missing column is refused" {
 }
 
 test "a file with no segments is refused" {
-  expect parse(each("", header)) fails Problem.no_segments
+  expect segments_in(each("", header)) fails Problem.no_segments
 }
 
 test "two targets can share a segment's name, but one can't list it twice" {
   rows = "A,s1,38,good,600,7,4,0.8\nB,s1,38,good,600,7,4,0.8\n"
-  expect parse(header + rows).size == 2
+  expect segments_in(header + rows).size == 2
   expect refusal(header + rows + "A ,s1,39,good,60,1,1,0.8")
     == "line 4 repeats the segment on line 2"
 }
@@ -94,7 +121,7 @@ fn Spelling.typed(self) -> Text {
 }
 
 test "a name is read as it looks, however it was typed" (target: Spelling, name: Spelling) {
-  segment = parse("{header}{target.typed()},{name.typed()},38,good,600,7,4,0.8")[0]
+  segment = segments_in("{header}{target.typed()},{name.typed()},38,good,600,7,4,0.8")[0]
   expect (segment.target, segment.name) == (target.sample.text, name.sample.text)
 }
 
@@ -121,7 +148,7 @@ test "a name with nothing to see is blank" (space: Space, invisible: Invisible) 
 test "two extra columns can have the same name" {
   text = "target,segment,altitude_km,health,seconds,counts,background,error,transmission,error\n"
     + "A,s1,38,good,600,7,4,0.2,0.8,0.01\n"
-  expect parse(text) == parse(header + "A,s1,38,good,600,7,4,0.8")
+  expect segments_in(text) == segments_in(header + "A,s1,38,good,600,7,4,0.8")
 }
 
 type Extra = error | note | name
@@ -150,7 +177,7 @@ fn with_columns(added: [(u8, Text)]) -> Text {
 
 test "no extra columns change what's read" (extras: List<(u8, Padding, Extra?)>) {
   added = extras.map(((place, padding, extra)) => (place, "{padding.text}{extra?.name else ""}"))
-  expect parse(with_columns(added)) == parse(header + sample_row)
+  expect segments_in(with_columns(added)) == segments_in(header + sample_row)
 }
 
 test "a column that's used can't appear twice" (place: u8, first: Padding, second: Padding) {
@@ -181,7 +208,7 @@ test "spaces around a quoted cell are ignored too" {
     line.split(',').map(cell => "{before}\"{cell}\"{after}").join(",")
   })
 
-  expect parse(quoted.join("\n")) == parse(header + sample_row)
-  expect parse("{header}A,{before}\"dawn, east\"{after},38,good,600,7,4,0.8")[0].name
+  expect segments_in(quoted.join("\n")) == segments_in(header + sample_row)
+  expect segments_in("{header}A,{before}\"dawn, east\"{after},38,good,600,7,4,0.8")[0].name
     == "dawn, east"
 }

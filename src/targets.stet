@@ -1,52 +1,40 @@
-// Chooses the usable segments, and adds them up for each target.
+// Sorts the segments into targets, and adds up each target's usable ones.
 import math
 import ./acceptance { Background }
 import ./poisson { max_photons }
-import ./segments { Health, Kilometers, Segment }
+import ./segments { Exclusion, Measurements, Segment }
 
-pub table Exclusion | reason: Str {
-  too_low           | "too low"
-  unhealthy         | "bad instrument health"
-  low_and_unhealthy | "too low, and bad instrument health"
-}
-
-// This is the whole rule for choosing segments, and it isn't given their counts.
-pub fn exclusion(altitude_km: Kilometers, health: Health, min_km: Kilometers) -> Exclusion? {
-  claim (result is none) == (altitude_km >= min_km and health == :good)
-
-  match (altitude_km >= min_km, health) {
-    (true, :good) => none
-    (true, :bad) => :unhealthy
-    (false, :good) => :too_low
-    (false, :bad) => :low_and_unhealthy
-  }
-}
-
-// Only its name is kept, so that nothing that it measured can reach a limit or the report.
+pub data Used { name: Text, measured: Measurements }
 pub data LeftOut { name: Text, why: Exclusion }
 
-pub data Target { name: Text, usable: List<Segment>, excluded: List<LeftOut> }
+pub data Target { name: Text, usable: List<Used>, excluded: List<LeftOut> }
 
-spec fn left_out(segment: Segment, min_km: Kilometers) -> LeftOut? {
-  LeftOut { name: segment.name, why: try exclusion(segment.altitude_km, segment.health, min_km) }
+spec fn used(segment: Segment) -> Used? {
+  :usable(measured) = segment.status else return none
+  Used { name: segment.name, measured }
+}
+
+spec fn left_out(segment: Segment) -> LeftOut? {
+  :left_out(why) = segment.status else return none
+  LeftOut { name: segment.name, why }
 }
 
 // Targets are in the order of their first segments. Case matters in their names, since b Centauri
 // and B Centauri are different stars.
-pub fn sort_into_targets(segments: [Segment], min_km: Kilometers) -> List<Target> {
+pub fn sort_into_targets(segments: [Segment]) -> List<Target> {
   claim every target in result {
     identical(
       target.usable,
       segments
         .filter(segment => segment.target == target.name)
-        .filter(segment => segment.altitude_km >= min_km and segment.health == :good),
+        .filter_map(segment => used(segment)),
     )
   }
 
   claim every target in result {
     target.excluded == segments
       .filter(segment => segment.target == target.name)
-      .filter_map(segment => left_out(segment, min_km))
+      .filter_map(segment => left_out(segment))
   }
 
   claim every segment in segments { result.any(target => target.name == segment.target) }
@@ -55,72 +43,20 @@ pub fn sort_into_targets(segments: [Segment], min_km: Kilometers) -> List<Target
     every j in 0..i { result[i].name != result[j].name }
   }
 
-  segments.group_by(segment => segment.target).map((name, own) => Target.new(name, own, min_km))
+  segments.group_by(segment => segment.target).map((name, own) => Target.new(name, own))
 }
 
-spec fn differ_in_left_out_counts(
-  seen: [Segment],
-  imagined: [Segment],
-  min_km: Kilometers,
-) -> Bool {
-  seen.size == imagined.size and every at, segment in seen {
-    if segment.altitude_km >= min_km and segment.health == :good {
-      identical(imagined[at], segment)
-    } else {
-      identical(imagined[at], Segment { ..segment, counts: imagined[at].counts })
-    }
-  }
-}
-
-// Whatever the segments that are left out had counted, each target would be just the same.
-pub proof fn left_out_counts_are_ignored(seen: [Segment], imagined: [Segment], min_km: Kilometers) {
-  require differ_in_left_out_counts(seen, imagined, min_km)
-
-  claim every target in sort_into_targets(seen, min_km) {
-    sort_into_targets(imagined, min_km).any(other => identical(other, target))
-  } by {
-    same_segments(seen, imagined, min_km, target.name)
-  }
-}
-
-proof fn same_segments(seen: [Segment], imagined: [Segment], min_km: Kilometers, name: Text) {
-  require differ_in_left_out_counts(seen, imagined, min_km)
-  decreases seen.size
-
-  claim identical(
-    seen
-      .filter(segment => segment.target == name)
-      .filter(segment => segment.altitude_km >= min_km and segment.health == :good),
-    imagined
-      .filter(segment => segment.target == name)
-      .filter(segment => segment.altitude_km >= min_km and segment.health == :good),
-  )
-  claim seen
-      .filter(segment => segment.target == name)
-      .filter_map(segment => left_out(segment, min_km))
-    == imagined
-      .filter(segment => segment.target == name)
-      .filter_map(segment => left_out(segment, min_km))
-
-  if seen.size > 0 {
-    same_segments(seen[..seen.size - 1], imagined[..seen.size - 1], min_km, name)
-  }
-}
-
-fn Target.new(name: Str, own: [Segment], min_km: Kilometers) -> Target {
+fn Target.new(name: Str, own: [Segment]) -> Target {
   claim result.name == name
-  claim identical(
-    result.usable,
-    own.filter(segment => segment.altitude_km >= min_km and segment.health == :good),
-  )
-  claim result.excluded == own.filter_map(segment => left_out(segment, min_km))
+  claim identical(result.usable, own.filter_map(segment => used(segment)))
+  claim result.excluded == own.filter_map(segment => left_out(segment))
   claim result.usable.size + result.excluded.size == own.size
 
-  var usable = List<Segment>(), excluded = List<LeftOut>()
+  var usable = List<Used>(), excluded = List<LeftOut>()
   for segment in own {
-    match exclusion(segment.altitude_km, segment.health, min_km) {
-      none => usable.push(segment)
-      some(why) => excluded.push(LeftOut { name: segment.name, why })
+    match segment.status {
+      :usable(measured) => usable.push(Used { name: segment.name, measured })
+      :left_out(why) => excluded.push(LeftOut { name: segment.name, why })
     }
   }
 
@@ -139,27 +75,30 @@ pub data Totals {
 pub data TooManyPhotons {}
 
 pub fn Target.totals(self) -> Totals {
-  spec all_counts = @usable.sum(segment => segment.counts)
-  spec all_background = math.exact_sum(@usable.map(segment => segment.background))
+  spec all_counts = @usable.sum(segment => segment.measured.counts)
+  spec all_background = math.exact_sum(@usable.map(segment => segment.measured.background))
   claim succeeds == (all_counts <= 1_000_000 and 0.0 <= all_background <= 1e6)
   claim if succeeds { result.counts == all_counts }
   claim if succeeds { identical(result.background, all_background) }
   claim if succeeds {
     identical(
       result.clear_seconds,
-      math.exact_sum(@usable.map(segment => segment.transmission * segment.seconds)),
+      math.exact_sum(
+        @usable.map(segment => segment.measured.transmission * segment.measured.seconds)
+      ),
     )
   }
 
   var counts: Count = 0
   for segment in @usable {
-    if segment.counts > max_photons - counts { fail TooManyPhotons {} }
-    counts += segment.counts
+    if segment.measured.counts > max_photons - counts { fail TooManyPhotons {} }
+    counts += segment.measured.counts
   }
 
   // Exact sums don't depend on the order of the segments.
-  background = Background.of(math.exact_sum(@usable.map(segment => segment.background)))
+  background = Background.of(math.exact_sum(@usable.map(segment => segment.measured.background)))
     else fail TooManyPhotons {}
-  clear_seconds = math.exact_sum(@usable.map(segment => segment.seconds * segment.transmission))
+  clear_seconds =
+    math.exact_sum(@usable.map(segment => segment.measured.seconds * segment.measured.transmission))
   Totals { counts, background, clear_seconds }
 }
