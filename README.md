@@ -58,6 +58,13 @@ It exits with 1 for bad data, 2 for a wrong option or a file that can't be read,
 lost. A file needn't end with a line break, so one that's cut inside its last number can't be
 noticed: a transmission of 0.75 that's cut to 0.7 is read as 0.7. NOTES.md has the finer rules.
 
+## Cautions
+Rows labelled `caution` follow a target's sensitivity where its limit could mislead. They change no
+number and no exit status.
+
+- `NAME is used, but lets no light through`. That segment has a transmission of 0. It's still used,
+  since altitude and health alone decide, but its photons can make a detection.
+
 ## Comparing with the published tables
 Upper limits aren't smoothed over the background. Feldman and Cousins lengthen a few intervals so
 that an upper limit never rises with the background, and this program doesn't. It shows where fewer

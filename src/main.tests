@@ -105,10 +105,63 @@ test "dropouts and resets are listed as left out, and the rest get limits" with 
   })
 }
 
+test "each used segment that lets no light through gets a caution, if there's a limit"
+    with scenarios {
+  rows = """
+    Vela,clear,38,good,1000,0,0.5,0.8
+    Vela,horizon,38,good,1000,10,4,0
+    Sco X-1,rise,38,good,500,0,1,0
+    Sco X-1,high,38,good,1000,0,1,0.8
+    Sco X-1,low,30,good,500,0,1,0
+    Sco X-1,set,38,good,500,0,1,0.0
+    Cen A,horizon,38,good,1000,2,1,0
+    """
+
+  with_tool(() => {
+    expect blocks_for(rows) == """
+      Vela
+        segments     2 of 2 used
+        photons      10 counted, 4.5 expected from background
+        signal       1.475 to 12.005 photons
+        brightness   3.687e-5 to 3.002e-4 photons/cm²/s
+        sensitivity  1.251e-4 photons/cm²/s (5.00 photons)
+        caution      horizon is used, but lets no light through
+
+      Sco X-1
+        segments     3 of 4 used
+        left out     low (too low)
+        photons      0 counted, 3 expected from background
+        signal       at most 0.955 photons
+        brightness   at most 2.388e-5 photons/cm²/s
+        sensitivity  1.105e-4 photons/cm²/s (4.42 photons)
+        caution      rise is used, but lets no light through
+        caution      set is used, but lets no light through
+
+      Cen A
+        segments  1 of 1 used
+        photons   2 counted, 1 expected from background
+        no limit  no light gets through the atmosphere
+
+      """
+  })
+}
+
+test "only a transmission of exactly 0 gets a caution" with scenarios {
+  with_tool(() => {
+    blocks = blocks_for(
+      "A,clear,38,good,600,1,0,0.8\nA,dim,38,good,600,0,0,1e-300\nA,dark,38,good,600,0,0,-0"
+    )
+
+    expect blocks.count("caution") == 1 and blocks.contains("dark is used")
+  })
+}
+
 test "a name can't put its own lines or colors in the report" with scenarios {
   with_tool(() => {
     blocks = blocks_for("\"A\nB\x1b[31m\",\"s\n1\",20,good,600,7,4,0.8")
     expect blocks.lines().size == 4 and not blocks.contains("\x1b")
+    cautioned = blocks_for("A,s1,38,good,600,1,0,0.8\nA,\"s\n2\x1b[31m\",38,good,600,0,0,0")
+    expect cautioned.lines().size == 7 and not cautioned.contains("\x1b")
   })
 }
 

@@ -75,14 +75,17 @@ fn target_rows(target: Target, method: Method) -> List<Row> {
     Limits.find returned some(_)
   }
 
-  // Every target with a usable segment is tried, and its block ends with the limits that are found.
+  // Every target with a usable segment is tried, and its block ends with the limits that are found,
+  // and then their cautions.
   claim if succeeds and target.usable.size > 0 { Limits.find returned _ }
   claim if succeeds {
     every Limits.find returned outcome {
       if outcome is some(found) {
-        result.size >= 3
-          and result[result.size - 3..result.size - 1] == limit_rows(found)
-          and result[result.size - 1].1 == sensitivity_text(found.sensitivity)
+        end = result.size - caution_rows(target).size
+        end >= 3
+          and result[end - 3..end - 1] == limit_rows(found)
+          and result[end - 1].1 == sensitivity_text(found.sensitivity)
+          and result[end..] == caution_rows(target)
       }
     }
   }
@@ -106,7 +109,16 @@ fn target_rows(target: Target, method: Method) -> List<Row> {
     return rows + [("no limit", "no light gets through the atmosphere")]
   }
 
-  rows + limit_rows(found) + [("sensitivity", sensitivity_text(found.sensitivity))]
+  rows
+    + limit_rows(found)
+    + [("sensitivity", sensitivity_text(found.sensitivity))]
+    + caution_rows(target)
+}
+
+fn caution_rows(target: Target) -> List<Row> {
+  // None of such a segment's photons are the source's, and yet they can make a detection.
+  opaque = target.usable.filter(segment => segment.measured.transmission == 0.0)
+  opaque.map(segment => ("caution", "{segment.name} is used, but lets no light through"))
 }
 
 fn photons_text(totals: Totals) -> Text {
