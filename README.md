@@ -64,6 +64,9 @@ number and no exit status.
 
 - `NAME is used, but lets no light through`. That segment has a transmission of 0. It's still used,
   since altitude and health alone decide, but its photons can make a detection.
+- `the limit is under half the sensitivity, so quote both`. Twice the upper end of the signal is
+  less than the sensitivity in photons, both as printed. 0 photons over 3 give "at most 0.955",
+  though the flight could be expected to reach only 4.42.
 
 ## Comparing with the published tables
 Upper limits aren't smoothed over the background. Feldman and Cousins lengthen a few intervals so
@@ -113,7 +116,7 @@ The program stops with a panic, and prints no limits, if one of these fails.
   proof above rests on this check.
 - Some strength in the belt accepts the count, and the strengths where the belt is cut off don't.
 - The C code returns as many numbers as were asked for, each from 0 to 1.
-- The sensitivity is above 0.
+- The sensitivity is above 0, and its printed photons read back as a number.
 
 ## What's only tested
 Besides what's named above:
@@ -122,6 +125,7 @@ Besides what's named above:
   hold the confidence. Both are compared with a model, at generated means up to a million.
 - The ranking, the intervals and the sensitivity, against the paper's tables and a slow model, and
   the intervals' coverage between tested strengths.
+- Which cautions a target gets.
 - Whole reports for small generated flights, against the model, and with other left-out cells.
 - The built program, by test/reference.py, up to 50,000 photons. It checks intervals and brightness
   in 40-digit arithmetic, and the sensitivity against a belt of its own in floats. slow/extremes.sh

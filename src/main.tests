@@ -105,8 +105,7 @@ test "dropouts and resets are listed as left out, and the rest get limits" with 
   })
 }
 
-test "each used segment that lets no light through gets a caution, if there's a limit"
-    with scenarios {
+test "each opaque segment that's used gets a caution, if there's a limit" with scenarios {
   rows = """
     Vela,clear,38,good,1000,0,0.5,0.8
     Vela,horizon,38,good,1000,10,4,0
@@ -136,6 +135,7 @@ test "each used segment that lets no light through gets a caution, if there's a 
         sensitivity  1.105e-4 photons/cm²/s (4.42 photons)
         caution      rise is used, but lets no light through
         caution      set is used, but lets no light through
+        caution      the limit is under half the sensitivity, so quote both
 
       Cen A
         segments  1 of 1 used
@@ -153,6 +153,42 @@ test "only a transmission of exactly 0 gets a caution" with scenarios {
     )
 
     expect blocks.count("caution") == 1 and blocks.contains("dark is used")
+  })
+}
+
+test "a limit under half the sensitivity gets a caution, and exactly half doesn't" with scenarios {
+  rows = """
+    M 31,night,38,good,1000,0,3,0.8
+    M 33,night,38,good,1000,1,2.602,0.8
+    M 87,night,38,good,1000,1,2.61,0.8
+    """
+
+  with_tool(() => {
+    expect blocks_for(rows) == """
+      M 31
+        segments     1 of 1 used
+        photons      0 counted, 3 expected from background
+        signal       at most 0.955 photons
+        brightness   at most 2.388e-5 photons/cm²/s
+        sensitivity  1.105e-4 photons/cm²/s (4.42 photons)
+        caution      the limit is under half the sensitivity, so quote both
+
+      M 33
+        segments     1 of 1 used
+        photons      1 counted, 2.602 expected from background
+        signal       at most 2.125 photons
+        brightness   at most 5.313e-5 photons/cm²/s
+        sensitivity  1.062e-4 photons/cm²/s (4.25 photons)
+
+      M 87
+        segments     1 of 1 used
+        photons      1 counted, 2.61 expected from background
+        signal       at most 2.120 photons
+        brightness   at most 5.300e-5 photons/cm²/s
+        sensitivity  1.063e-4 photons/cm²/s (4.25 photons)
+        caution      the limit is under half the sensitivity, so quote both
+
+      """
   })
 }
 
@@ -386,7 +422,25 @@ fn expect_limits(block: Str, counts: Int, background: F64, cm2_seconds: F64, con
   expect upper * 1.001 >= brightest * cm2_seconds >= upper * (1.0 - 1e-14)
 }
 
-test "each target's printed limits are the model's, for its own usable segments" (
+// Expects just the right cautions after the sensitivity, which are worked out from what's printed.
+fn expect_cautions(block: Str, observations: Flight, star: Star) {
+  var expected = List<Text>()
+  for index, observation in observations {
+    if observation.star == star and observation.is_usable() and observation.transmission == 0 {
+      expected.push("s{index} is used, but lets no light through")
+    }
+  }
+
+  if 2.0 * numbers_in(block, "signal")[1] < numbers_in(block.replace("(", ""), "sensitivity")[1] {
+    expected.push("the limit is under half the sensitivity, so quote both")
+  }
+
+  expect block.count("caution") == expected.size
+  expect block.trim_end()
+    .ends_with(" photons)" + expected.map(text => "\n  caution      {text}").join(""))
+}
+
+test "each target's limits and cautions are the model's, for its own usable segments" (
   observations: Flight,
   area: u16,
   is_strict: Bool,
@@ -420,6 +474,9 @@ test "each target's printed limits are the model's, for its own usable segments"
       expect block.contains("no limit") == (light == 0)
       if light > 0 {
         expect_limits(block, counts, background, area_cm2 * F64(light) / 4.0, confidence)
+        expect_cautions(block, observations, star.key)
+      } else {
+        expect not block.contains("caution")
       }
     }
   })

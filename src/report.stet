@@ -1,7 +1,7 @@
 // Writes the report, which has a block of lines for each target.
 import printf
 import unicode
-import ./acceptance { Confidence }
+import ./acceptance { Confidence, Photons, Signal }
 import ./libm { Libm }
 import ./limits { Limits, Sensitivity }
 import ./segments { Kilometers, Segment }
@@ -81,11 +81,11 @@ fn target_rows(target: Target, method: Method) -> List<Row> {
   claim if succeeds {
     every Limits.find returned outcome {
       if outcome is some(found) {
-        end = result.size - caution_rows(target).size
+        end = result.size - caution_rows(target, found).size
         end >= 3
           and result[end - 3..end - 1] == limit_rows(found)
           and result[end - 1].1 == sensitivity_text(found.sensitivity)
-          and result[end..] == caution_rows(target)
+          and result[end..] == caution_rows(target, found)
       }
     }
   }
@@ -112,13 +112,30 @@ fn target_rows(target: Target, method: Method) -> List<Row> {
   rows
     + limit_rows(found)
     + [("sensitivity", sensitivity_text(found.sensitivity))]
-    + caution_rows(target)
+    + caution_rows(target, found)
 }
 
-fn caution_rows(target: Target) -> List<Row> {
-  // None of such a segment's photons are the source's, and yet they can make a detection.
-  opaque = target.usable.filter(segment => segment.measured.transmission == 0.0)
-  opaque.map(segment => ("caution", "{segment.name} is used, but lets no light through"))
+fn caution_rows(target: Target, found: Limits) -> List<Row> {
+  var rows = List<Row>()
+  for segment in target.usable {
+    // None of such a segment's photons are the source's, and yet they can make a detection.
+    if segment.measured.transmission == 0.0 {
+      rows.push(("caution", "{segment.name} is used, but lets no light through"))
+    }
+  }
+
+  if is_under_half(found.signal.upper, found.sensitivity) {
+    rows.push(("caution", "the limit is under half the sensitivity, so quote both"))
+  }
+
+  rows
+}
+
+// Compares the two as they're printed, so that the caution agrees with the numbers above it.
+fn is_under_half(upper: Signal, expected: Sensitivity) -> Bool {
+  printed =
+    Photons.read(sensitivity_photons(expected)) else panic("a sensitivity is a mean of signals")
+  upper * 2 < printed
 }
 
 fn photons_text(totals: Totals) -> Text {
@@ -141,8 +158,10 @@ fn limit_rows(found: Limits) -> List<Row> {
 }
 
 fn sensitivity_text(expected: Sensitivity) -> Text {
-  "{scientific(expected.brightness, :up)} photons/cm²/s ({expected.photons.to_fixed(2)} photons)"
+  "{scientific(expected.brightness, :up)} photons/cm²/s ({sensitivity_photons(expected)} photons)"
 }
+
+fn sensitivity_photons(expected: Sensitivity) -> Text { expected.photons.to_fixed(2) }
 
 type Rounding = down | up
 

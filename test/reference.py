@@ -4,6 +4,7 @@
 Each end of an interval has to reject the count, and the tested strength just inside has to accept
 it. Each brightness has to be its end over the exposure, rounded outward. The sensitivity has to be
 the mean upper limit of a whole belt, which is built here in floats, since it has millions of terms.
+A limit has to have a caution exactly when it's under half the sensitivity.
 
 Arguments such as 7,4,0.9 (count, background, confidence) replace the usual cases.
 """
@@ -170,6 +171,13 @@ def sensitivity_faults(text, background, confidence):
         yield f"the sensitivity {brightness} isn't {least / EXPOSURE:.6e} rounded up"
 
 
+def caution_faults(text):
+    _, upper = ends(text, "signal")
+    sensitivity = Decimal(re.search(r"\((\S+) photons\)", text)[1])
+    if ("under half the sensitivity" in text) != (2 * upper < sensitivity):
+        yield f"the caution is wrong for a limit of {upper} and a sensitivity of {sensitivity}"
+
+
 def faults(case):
     count, background, confidence = map(Decimal, case.split(","))
     text = report(count, background, confidence)
@@ -177,6 +185,7 @@ def faults(case):
         *interval_faults(text, int(count), background, confidence),
         *brightness_faults(text),
         *sensitivity_faults(text, background, confidence),
+        *caution_faults(text),
     ]
     return [f"{case}: {fault}" for fault in found]
 
