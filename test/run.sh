@@ -47,3 +47,14 @@ expect_exit 0 "$PROGRAM" --area 1 --min-altitude 35 long.csv
 expect_text out '125000 of 250000 used'
 expect_text out '7 counted, 4 expected from background'
 expect_text out 'at most 8.535 photons'
+
+# The same length, but only the first segment is clear. The rest are dropouts or opaque, in turn.
+awk 'BEGIN {
+  print "target,segment,altitude_km,health,seconds,counts,background,transmission"
+  print "A,0,38,good,10,7,4,0.8"
+  for (i = 1; i < 250000; i++) print "A," i (i % 2 ? ",,bad,,,," : ",38,good,10,0,0,0")
+}' > patchy.csv
+expect_exit 0 "$PROGRAM" --area 1 --min-altitude 35 patchy.csv
+expect_text out '125000 of 250000 used'
+expect_text out 'at most 8.535 photons'
+[ "$(grep -c '^  caution ' out)" = 124999 ] || { echo "expected 124999 cautions"; exit 1; }
