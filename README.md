@@ -46,9 +46,9 @@ file, it reads standard input. The input is CSV with these columns, in any order
 | `background` | Photons expected in the segment with no source. |
 | `transmission` | The share of the source's light that survives the atmosphere, from 0 to 1. |
 
-In a segment that's left out, the last four cells may be empty or hold any text. With bad health, so
-may the altitude, as in `Cyg X-1,dropout,,bad,,,,`. A missing or invalid measurement in a usable
-segment refuses the file.
+In a segment that's left out, `seconds`, `counts`, `background` and `transmission` may be empty or
+hold any text, quoted where CSV needs it. With bad health, so may the altitude, as in
+`Cyg X-1,dropout,,bad,,,,`. A missing or invalid measurement in a usable segment refuses the file.
 
 Brightness is the signal divided by the area and by the sum of `seconds` × `transmission`. A target
 can have up to a million counted photons, and as many of background. A faint one takes about a tenth
@@ -83,9 +83,10 @@ The proofs take the C code's probabilities as they come, and cover runs that don
   measurements that were read for it, all in range. Turning the file into rows and cells into
   numbers, deciding which spellings are the same name, and which reason a left-out segment is given,
   are only tested.
-- **Left-out segments.** Their measurements are never read as numbers or kept, so they can't refuse
-  the file or reach a target. The report is written from the targets alone, and a run that succeeds
-  prints exactly that report. The order of the targets is only tested.
+- **Left-out segments.** Their measurements are never read as numbers or kept, so they can't reach a
+  target. The report is written from the targets alone, and a run that succeeds prints exactly that
+  report. That the CSV reader lets any text through in those cells, and the order of the targets,
+  are only tested.
 - **Totals.** A target's count, background and `seconds` × `transmission` are the sums over its
   usable segments. It has too many photons exactly when one of the first two is over a million. The
   library's routine for adding floats is only tested.
