@@ -11,11 +11,14 @@ None.
 4. A target's interval includes every tested signal strength that accepts its count.
 5. No brightness limit is negative, and no lower limit is above its upper limit.
 6. The method is fixed before the counts are seen: the tested strengths, the counts that each
-   accepts and the expected sensitivity don't depend on what was observed.
+   accepts and the expected sensitivity don't depend on what was counted on source.
 7. Nothing that a left-out segment measured can change the report, or whether there is one.
 8. No limit is ever worked out from a missing or invalid measurement, and no segment is left out for
    having one.
 9. A caution changes nothing else in the report, and no exit status.
+10. With a measured background, whatever its steady rate, an empty field gets a lower limit above 0
+    no more often than the confidence allows.
+11. No off-source photon counts as signal, and no off-source second as exposure.
 
 ## Other rules
 - Upper limits aren't smoothed over the background, as a few in the published tables are. At a low
@@ -23,8 +26,8 @@ None.
 - An interval rests on the tested strengths alone, even if they step over a sliver that accepts the
   count: 4 photons over 15 give "at most 0.975" at 90%, though 1.2363 to 1.2365 accept them too.
 - Brightness is in photons/cm²/s above the atmosphere.
-- The `background` column, the transmission and the area are taken as exact, so no systematic
-  uncertainty enters a limit.
+- The `background` column, the seconds, the transmission and the area are taken as exact, so no
+  systematic uncertainty enters a limit.
 - A file needn't end with a line break.
 - A segment with a transmission of 0 is used like any other. It adds its counts and background, but
   no exposure.
@@ -57,3 +60,18 @@ None.
 - In a name, any run of spaces of any kind is one space, invisible characters are dropped, and an
   accent is the same however it's encoded. Every other difference counts, including case, since
   b Centauri and B Centauri are different stars.
+
+With `--measure-background`, where N photons were counted on source and M off, and R is the seconds
+on over the seconds off:
+- The chance of k background photons on source is (M+k)! / (M! k!) × R^k / (1+R)^(M+k+1).
+- A count ranks by its chance at a strength, over its greatest chance at any tested strength. Those
+  that tie for first place are all accepted. The tested strengths are those of a background of M×R.
+- `background` is an extra column, as `pointing` is without the option. The `transmission` column
+  has to be there, even if every segment is off source.
+- Seconds and altitudes are added, divided and compared as the decimals that were typed, to 15
+  digits, so 0.03 s off is exactly a tenth of 0.1 s and 0.2 s on, and is enough. Printing a time,
+  M×R or a mean altitude rounds a half away from 0.
+- Too large an N or M refuses the file even if the target would get no limit. M×R is judged before
+  it's rounded, and only where there's a `photons` row, which a target with no exposure still has.
+- Only on segments get the caution about no light. The one about altitude comes last, and its means
+  include segments that let no light through.
