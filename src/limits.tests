@@ -1,4 +1,6 @@
-fn limits_for(counts: targets.Count, clear_seconds: F64, area_cm2: F64) -> Limits? {
+import ./poisson { Count }
+
+fn limits_for(counts: Count, clear_seconds: F64, area_cm2: F64) -> Limits? {
   Limits.find(Totals { counts, background: 4.0, clear_seconds }, area_cm2, 0.9)
 }
 

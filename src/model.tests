@@ -42,3 +42,29 @@ pub fn distribution(mean: F64) -> (Int, List<F64>) {
   total = weights.sum()
   (first, weights.map(weight => weight / total))
 }
+
+// Returns the chance of each number of background photons on source, up to `size`. It's the formula
+// (M+k)! / (M! k!) × R^k / (1+R)^(M+k+1), in logarithms.
+pub fn background_chances(off_counts: Int, ratio: F64, size: Size) -> List<F64> {
+  var chances = List<F64>(), log_ways = 0.0
+  for k in 0..size {
+    log_power = if k == 0 { 0.0 } else { F64(k) * ratio.ln() }
+    chances.push((log_ways + log_power - F64(off_counts + k + 1) * ratio.log1p()).exp())
+    log_ways += (F64(off_counts + k + 1) / F64(k + 1)).ln()
+  }
+
+  chances
+}
+
+// Returns the chance of each count once a signal's photons are added to that background's.
+pub fn with_signal(background: [F64], signal: F64) -> List<F64> {
+  (first, source) = distribution(signal)
+  List.filled_by(background.size, count => {
+    var chance = 0.0
+    for photons in first..min(first + source.size, count + 1) {
+      chance += source[photons - first] * background[count - photons]
+    }
+
+    chance
+  })
+}

@@ -7,6 +7,34 @@ pub type Probability = Decimal(15)
 // Beyond a million photons, lgamma's rounding would use up the slack in the highest confidence.
 pub const max_photons = 1_000_000
 
+pub type Count = Int where 0 <= it <= max_photons
+
+// The seconds on source over the seconds off.
+pub type TimeRatio = F64 where 0.0 <= it <= 10.0
+pub type ScaledCount = F64 where 0.0 <= it <= 10_000.0
+
+// A background that was measured on blank sky.
+pub data OffSource {
+  counts: Count,
+  ratio: TimeRatio,
+  expected: ScaledCount,  // counts × ratio, worked out before the ratio was rounded to a float
+}
+
+// The true mean is a little above `expected`, since a count of 0 doesn't show that the sky is dark.
+fn OffSource.mean(self, signal: F64) -> F64 { signal + F64(@counts + 1) * @ratio }
+
+// By Bernstein's inequality, less than 1e-9 of the probability lies further than this from the mean
+// on each side. A short time off source makes the upper tail long.
+fn OffSource.spread(self, signal: F64) -> F64 {
+  variance = signal + F64(@counts + 1) * @ratio * (1.0 + @ratio)
+  6.5 * variance.sqrt() + 14.0 + 21.0 * @ratio
+}
+
+// The highest count on source that isn't vanishingly rare with this signal.
+pub fn OffSource.last_listed(self, signal: F64) -> Int {
+  whole_part(@mean(signal) + @spread(signal))
+}
+
 // A distribution lists the counts that aren't vanishingly rare, starting with `first`.
 pub type Distribution {
   pub readonly mean: F64,
@@ -35,6 +63,27 @@ pub fn Distribution.new(mean: F64) -> Distribution {
   Distribution { mean, first, listed: computed.map(fraction => rounded_down(fraction, mean)) }
 }
 
+// The count on source, which is the signal's Poisson photons plus the measured background's.
+pub fn Distribution.measured(signal: F64, off: OffSource) -> Distribution {
+  require signal >= 0.0
+
+  // Each count is listed with what the C code gave for it here, or a little less.
+  claim any Libm.measured(asked_signal, off_counts, ratio, asked_first, _) returned computed {
+    identical(asked_signal, signal)
+      and off_counts == off.counts
+      and identical(ratio, off.ratio)
+      and asked_first == result.first
+      and computed.size == result.listed.size
+      and every offset, chance in result.listed { F64(chance.units) <= computed[offset] * 1e15 }
+  }
+
+  mean = off.mean(signal)
+  first = max(whole_part(mean - off.spread(signal)), 0)
+  computed =
+    Libm.measured(signal, off.counts, off.ratio, first, off.last_listed(signal) - first + 1)
+  Distribution { mean, first, listed: computed.map(fraction => rounded_down(fraction, mean)) }
+}
+
 pub fn Distribution.last(self) -> Int { @first + @listed.size - 1 }
 
 // A count that isn't listed gets 0, which is also just below its true probability.
@@ -49,7 +98,8 @@ pub fn whole_part(photons: F64) -> Int {
 }
 
 // The terms of the exponent in libm.c are up to 14 times the mean, and each is off by an ulp or
-// two, so the relative error of a probability grows with the mean. This takes off more than that.
+// two, so the relative error of a probability grows with the mean. This takes off more than that,
+// and more than a measured background's error, which is a few ulps for each count.
 fn rounded_down(computed: Fraction, mean: F64) -> Probability {
   claim if mean >= 0.0 { F64(result.units) <= computed * 1e15 }
 

@@ -1,5 +1,6 @@
 // These tests call the real C code.
 import ./model
+import ./samples { off_source }
 
 // The exact values were worked out to 40 digits, and then cut to 15 places.
 const known: List<(F64, Int, Probability)> = [
@@ -54,4 +55,51 @@ test "no count's probability is overstated, or understated by much" (scale: Scal
   }
 
   expect chances.listed.sum() > 0.99999997
+}
+
+test "with equal times and nothing counted off source, each count is half as likely as the last" {
+  chances = Distribution.measured(0.0, off_source(0, 1.0))
+  halves: List<Probability> = [0.5, 0.25, 0.125, 0.0625]
+  for count, exact in halves {
+    expect 0 < exact - chances.probability(count) <= 0.00000000001
+  }
+}
+
+test "with a measured background too, the listed counts hold nearly everything, and never more" {
+  (counts, ratio) = each(
+    (0, 0.0),
+    (0, 1e-320),
+    (1_000_000, 1e-300),
+    (0, 1.0),
+    (0, 10.0),
+    (7, 10.0),
+    (1000, 10.0),
+    (10_000, 1.0),
+    (1_000_000, 0.01),
+  )
+
+  chances = Distribution.measured(each(0.0, 0.005, 30.0, 12_000.0), off_source(counts, ratio))
+  expect 0.999999997 < chances.listed.sum() < 1
+}
+
+type Share = F64 where 0.0 <= it <= 1.0
+
+test "no chance over a measured background is overstated, or understated by much" (
+  signal_share: Share,
+  counts_share: Share,
+  ratio_share: Share,
+) {
+  (most_signal, most_counts, most_ratio) =
+    each((5.0, 8.0, 1.0), (500.0, 3.0, 10.0), (20.0, 200.0, 10.0), (20.0, 1e6, 0.001))
+  signal = signal_share * most_signal
+  off = off_source(whole_part(counts_share * most_counts), ratio_share * most_ratio)
+  chances = Distribution.measured(signal, off)
+  background = model.background_chances(off.counts, off.ratio, chances.last() + 1)
+  for count, truth in model.with_signal(background, signal) {
+    chance = F64(chances.probability(count))
+    expect chance <= truth
+    if count >= chances.first {
+      expect chance >= truth * (1.0 - 4e-14 * (chances.mean + 100.0)) - 2e-15
+    }
+  }
 }

@@ -1,7 +1,7 @@
 // Sorts the segments into targets, and adds up each target's usable ones.
 import math
 import ./acceptance { Background }
-import ./poisson { max_photons }
+import ./poisson { Count, max_photons }
 import ./segments { Exclusion, Measurements, Segment }
 
 pub data Used { name: Text, measured: Measurements }
@@ -62,8 +62,6 @@ fn Target.new(name: Str, own: [Segment]) -> Target {
 
   Target { name, usable, excluded }
 }
-
-pub type Count = Int where 0 <= it <= max_photons
 
 // A sum of Poisson counts is a Poisson count, so a target's segments act as one long observation.
 pub data Totals {

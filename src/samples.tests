@@ -1,0 +1,5 @@
+import ./poisson { Count, OffSource, TimeRatio }
+
+pub fn off_source(counts: Count, ratio: TimeRatio) -> OffSource {
+  OffSource { counts, ratio, expected: F64(counts) * ratio }
+}
