@@ -1,68 +1,62 @@
 // Decides which counts a signal strength accepts, by Feldman and Cousins's ranking.
-import ./poisson { Distribution, Probability, max_photons, whole_part }
+import ./poisson { Distribution, Probability, whole_part }
+import ./strengths { Hypothesis }
 
 // The highest is a little over five sigma, and leaves room for probabilities being rounded down.
 pub type Confidence = Probability
   where 0 < it <= 0.9999999, "has to be above 0 and at most 0.9999999, as in 0.9 for 90%"
-
-pub type Background = F64 where 0.0 <= it <= F64(max_photons)
-
-// The expected number of photons from the source itself.
-pub type Photons = Decimal(3)
-pub type Signal = Photons where it >= 0
-
-pub data Hypothesis { signal: Signal, background: Background }
-
-pub fn Hypothesis.mean(self) -> F64 { F64(@signal) + @background }
-
-// Returns the logarithm of the likelihood ratio: how likely the count is under this hypothesis,
-// over how likely it is under the signal that fits it best. That signal can't be negative, so the
-// best mean is never below the background. The factorials cancel.
-pub fn Hypothesis.rank(self, count: Size) -> F64 {
-  best_mean = max(F64(count), @background)
-  excess = @mean() - best_mean
-  if count == 0 { -excess } else { F64(count) * (excess / best_mean).log1p() - excess }
-}
 
 // The counts from `first` up to `end`, which isn't one of them.
 pub data Counts { first: Size, end: Size }
 
 pub fn Counts.has(self, count: Int) -> Bool { @first <= count < @end }
 
-// Takes counts in order of rank until they hold the requested probability. Rank falls away on both
-// sides of the mean, so the next best count is always a neighbor of those already taken.
-pub fn Hypothesis.accepted_counts(self, chances: Distribution, confidence: Confidence) -> Counts {
-  require chances.mean == @mean()
+// The chance and the rank of each count, at one strength.
+pub type Ranking {
+  pub readonly hypothesis: Hypothesis,
+  pub readonly chances: Distribution,
+  start: Size,  // the lowest count that a stronger signal would fit better
+}
+  claim @chances.mean == @hypothesis.mean()
 
-  claim range_list(result.first, result.end).sum(count => chances.probability(count)) >= confidence
+pub fn Ranking.known(hypothesis: Hypothesis) -> Ranking {
+  mean = hypothesis.mean()
+  Ranking { hypothesis, chances: Distribution.new(mean), start: whole_part(mean) + 1 }
+}
+
+pub fn Ranking.rank(self, count: Size) -> F64 { @hypothesis.rank(count) }
+
+// Takes counts in order of rank until they hold the requested probability. Rank falls away on both
+// sides of `start`, so the next best count is always a neighbor of those already taken.
+pub fn Ranking.accepted_counts(self, confidence: Confidence) -> Counts {
+  claim range_list(result.first, result.end).sum(count => @chances.probability(count)) >= confidence
 
   // Without one of its ends, the range falls short, unless that end ties for the top rank.
   claim @rank(result.first) >= 0.0
-    or range_list(result.first, result.end).sum(count => chances.probability(count))
-      < confidence + max(chances.probability(result.first), chances.probability(result.end - 1))
+    or range_list(result.first, result.end).sum(count => @chances.probability(count))
+      < confidence + max(@chances.probability(result.first), @chances.probability(result.end - 1))
 
-  start: Size = whole_part(@mean()) + 1
-  var first = start, end = start, held: Probability = 0
+  var first = @start, end = @start, held: Probability = 0
   var rank_below = @rank_below(first), rank_above = @rank(end)
 
   // With no signal, all counts up to the background tie at the top rank, 0. They're accepted
   // together, or a count far below the background could be left with no interval at all.
   while held < confidence or rank_below >= 0.0 {
     invariant first <= end
-    invariant held == range_list(first, end).sum(count => chances.probability(count))
+    invariant held == range_list(first, end).sum(count => @chances.probability(count))
     invariant identical(rank_below, @rank_below(first))
     invariant held < confidence
       or rank_below >= 0.0
       or @rank(first) >= 0.0
-      or held < confidence + max(chances.probability(first), chances.probability(end - 1))
+      or held < confidence + max(@chances.probability(first), @chances.probability(end - 1))
 
     if rank_below > rank_above {
       first -= 1
-      held += chances.probability(first)
+      held += @chances.probability(first)
       rank_below = @rank_below(first)
     } else {
-      if end > chances.last() { panic("the listed counts hold more than any confidence") }
-      held += chances.probability(end)
+      if end > @chances.last() { panic("the listed counts hold more than any confidence") }
+      held += @chances.probability(end)
       end += 1
       rank_above = @rank(end)
     }
@@ -71,6 +65,6 @@ pub fn Hypothesis.accepted_counts(self, chances: Distribution, confidence: Confi
   Counts { first, end }
 }
 
-fn Hypothesis.rank_below(self, count: Size) -> F64 {
+fn Ranking.rank_below(self, count: Size) -> F64 {
   if count == 0 { -F64.infinity() } else { @rank(count - 1) }
 }

@@ -2,10 +2,11 @@ import sim
 import tasks
 import ./libm { Libm }
 import ./model
+import ./strengths { Expected, Photons, Signal }
 
-fn accepted(signal: Signal, background: Background, confidence: Confidence) -> Counts {
+fn accepted(signal: Signal, background: Expected, confidence: Confidence) -> Counts {
   hypothesis = Hypothesis { signal, background }
-  hypothesis.accepted_counts(Distribution.new(hypothesis.mean()), confidence)
+  Ranking.known(hypothesis).accepted_counts(confidence)
 }
 
 test "the worked example in Table I of the paper" {
@@ -22,7 +23,7 @@ test "with no signal and no background, only a count of 0 is accepted" {
 }
 
 test "with no signal, every count up to the background is accepted" {
-  background: Background = each(1e-320, 2.9999999999999996, 3.0, 3.0000000000000004, 50.5, 1e6)
+  background: Expected = each(1e-320, 2.9999999999999996, 3.0, 3.0000000000000004, 50.5, 1e6)
   counts = accepted(0, background, each(0.01, 0.9, 0.9999999))
   expect counts.first == 0 and counts.has(whole_part(background))
 }

@@ -1,41 +1,29 @@
 // A confidence belt is the counts accepted at each tested signal strength. Read the other way, it
 // gives each count its interval.
-import ./acceptance { Background, Confidence, Counts, Hypothesis, Photons, Signal }
-import ./poisson { Distribution, whole_part }
+import ./acceptance { Confidence, Counts, Ranking }
+import ./strengths { Expected, Hypothesis, Signal, next_tested, tested_strength }
 
 pub type Interval { pub readonly lower: Signal, pub readonly upper: Signal }
   claim @lower < @upper
 
-type Row { signal: Signal, accepted: Counts, chances: ProofOnly<Distribution> }
+type Row { signal: Signal, accepted: Counts, ranking: ProofOnly<Ranking> }
 
-spec fn Row.hypothesis(self, background: Background) -> Hypothesis {
+spec fn Row.hypothesis(self, background: Expected) -> Hypothesis {
   Hypothesis { signal: @signal, background }
 }
 
 // Whether a row was worked out at its own strength, with this background and confidence.
-spec fn Row.is_right(self, background: Background, confidence: Confidence) -> Bool {
-  @chances.mean == @hypothesis(background).mean()
-    and @accepted == @hypothesis(background).accepted_counts(@chances, confidence)
+spec fn Row.is_right(self, background: Expected, confidence: Confidence) -> Bool {
+  identical(@ranking.hypothesis, @hypothesis(background))
+    and @accepted == @ranking.accepted_counts(confidence)
 }
 
 spec data Steps { count: Int }
 
-// The tested strength that's this many steps above 0, in thousandths of a photon.
-spec fn tested_strength(background: F64, steps: Int) -> Int {
-  if steps <= 0 { return 0 }
-  previous = tested_strength(background, steps - 1)
-  previous + step_after(previous, background)
-}
-
-spec fn step_after(thousandths: Int, background: F64) -> Int {
-  mean = F64(Photons.units(Int.of(thousandths) else 0)) + background
-  5 * max((mean.sqrt() / 20.0).floor().to_int() else 1, 1)
-}
-
 // The part of a belt that decides the intervals of some counts. It has every tested strength that
 // could accept one of them, and one more at each end unless it starts at 0.
 pub type Belt {
-  pub readonly background: Background,
+  pub readonly background: Expected,
   pub readonly confidence: Confidence,
   counts: Counts,
   rows: List<Row>,
@@ -59,14 +47,15 @@ pub type Belt {
 
   // At every strength, the accepted counts hold at least the requested probability.
   claim every row in @rows {
-    range_list(row.accepted.first, row.accepted.end).sum(count => row.chances.probability(count))
+    range_list(row.accepted.first, row.accepted.end)
+        .sum(count => row.ranking.chances.probability(count))
       >= @confidence
   }
   claim every i in 0..@rows.size {
     every j in i + 1..@rows.size { @rows[i].signal < @rows[j].signal }
   }
 
-pub fn Belt.new(background: Background, confidence: Confidence, counts: Counts) -> Belt {
+pub fn Belt.new(background: Expected, confidence: Confidence, counts: Counts) -> Belt {
   require counts.first < counts.end
 
   claim identical(result.background, background) and result.confidence == confidence
@@ -92,9 +81,9 @@ pub fn Belt.new(background: Background, confidence: Confidence, counts: Counts) 
       row.signal.units == tested_strength(background, skipped + at)
     }
 
-    chances = Distribution.new(hypothesis.mean())
-    accepted = hypothesis.accepted_counts(chances, confidence)
-    rows.push(Row { signal: hypothesis.signal, accepted, chances: proof_only(chances) })
+    ranking = Ranking.known(hypothesis)
+    accepted = ranking.accepted_counts(confidence)
+    rows.push(Row { signal: hypothesis.signal, accepted, ranking: proof_only(ranking) })
     if is_too_bright(hypothesis, counts.end - 1, confidence) {
       return Belt {
         background,
@@ -140,7 +129,7 @@ pub fn Belt.interval(self, count: Size) -> Interval {
   Interval { lower: @rows[max(first - 1, 0)].signal, upper: @rows[last + 1].signal }
 }
 
-pub fn interval(count: Size, background: Background, confidence: Confidence) -> Interval {
+pub fn interval(count: Size, background: Expected, confidence: Confidence) -> Interval {
   claim any Belt.new returned belt {
     identical(belt.background, background)
       and belt.confidence == confidence
@@ -149,18 +138,6 @@ pub fn interval(count: Size, background: Background, confidence: Confidence) -> 
   }
 
   Belt.new(background, confidence, Counts { first: count, end: count + 1 }).interval(count)
-}
-
-// Strengths are tested 0.005 photons apart, as in the paper. From a mean of 1,600 the step grows
-// with the standard deviation, up to a quarter of a photon at a million. It has to stay under half
-// a photon, so that every count ranks first somewhere.
-fn next_tested(hypothesis: Hypothesis) -> Hypothesis {
-  claim result.signal > hypothesis.signal
-  claim result.signal.units
-    == hypothesis.signal.units + step_after(hypothesis.signal.units, hypothesis.background)
-
-  step = Photons.units(5) * max(whole_part(hypothesis.mean().sqrt() / 20.0), 1)
-  Hypothesis { ..hypothesis, signal: hypothesis.signal + step }
 }
 
 // Whether this strength and all weaker ones are sure to reject this count and all higher ones.

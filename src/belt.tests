@@ -1,10 +1,12 @@
 import sim
 import tasks
 import ./model
+import ./poisson { whole_part }
+import ./strengths { Photons }
 
 // Count, background, confidence and interval, from Tables II, IV, VI and VIII of Feldman and
 // Cousins, Phys. Rev. D 57, 3873 (1998).
-const published: List<(Size, Background, Confidence, Signal, Signal)> = [
+const published: List<(Size, Expected, Confidence, Signal, Signal)> = [
   (0, 0.0, 0.9, 0, 2.44),
   (1, 0.0, 0.9, 0.11, 4.36),
   (2, 0.0, 0.9, 0.53, 5.91),
@@ -47,7 +49,7 @@ test "fewer photons than background still give a positive upper limit" {
 // The model tries every strength, so this also checks the ones that a belt skips.
 test "an interval ends one step outside the strengths that the model accepts" {
   set_time_limit(120s)
-  background: Background = each(0.0, 0.37, 3.0, 8.5)
+  background: Expected = each(0.0, 0.37, 3.0, 8.5)
   confidence: Confidence = each(0.3, 0.9, 0.99)
   regions = List.filled_by(5000, step => {
     model.accepted(F64(step) * 0.005, background, F64(confidence))
@@ -64,7 +66,7 @@ test "an interval ends one step outside the strengths that the model accepts" {
 }
 
 test "intervals catch the true signal often enough, even between tested strengths" {
-  background: Background = each(0.0, 4.0, 11.3)
+  background: Expected = each(0.0, 4.0, 11.3)
   confidence: Confidence = each(0.6827, 0.9, 0.9999994)
   belt = Belt.new(background, confidence, Counts { first: 0, end: 70 })
   intervals = List.filled_by(70, count => belt.interval(count))
@@ -99,7 +101,7 @@ test "a strength that accepts a count beyond its interval is still caught often 
 }
 
 test "a count's interval is the same whichever part of the belt is built" {
-  background: Background = each(2.5, 1590.0)
+  background: Expected = each(2.5, 1590.0)
   first = whole_part(background)
   wide = Belt.new(background, 0.9, Counts { first: 0, end: first + 100 })
   for count in [0, first, first + 90] {
@@ -121,7 +123,7 @@ test "an interval includes the best fit" (count: Few, background: Faint, confide
 }
 
 test "each row has the counts that the model accepts at its strength" {
-  background: Background = each(0.0, 6.3)
+  background: Expected = each(0.0, 6.3)
   confidence: Confidence = each(0.5, 0.95)
   for row in Belt.new(background, confidence, Counts { first: 12, end: 14 }).rows {
     expected = model.accepted(F64(row.signal), background, F64(confidence))
@@ -136,7 +138,7 @@ test "strengths are tested 0.005 apart, and further from a mean of 1,600" {
 }
 
 fn accepted_at(hypothesis: Hypothesis, confidence: Confidence) -> Counts {
-  hypothesis.accepted_counts(Distribution.new(hypothesis.mean()), confidence)
+  Ranking.known(hypothesis).accepted_counts(confidence)
 }
 
 type Thousandths = Int where 0 <= it <= 10_000
@@ -170,7 +172,7 @@ test "nothing beyond a strength that's too faint or too bright accepts the count
 // This tries every strength from 0, with no skipping, to well past the end of the belt.
 test "a belt leaves out no strength that accepts its count" {
   set_time_limit(120s)
-  (count, background): (Size, Background) =
+  (count, background): (Size, Expected) =
     each((0, 0.0), (0, 30.0), (25, 0.4), (40, 35.5), (1650, 1590.0))
   confidence: Confidence = each(0.01, 0.9, 0.9999999)
   rows = Belt.new(background, confidence, Counts { first: count, end: count + 1 }).rows

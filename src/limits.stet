@@ -1,7 +1,8 @@
 // Works out one target's limits, in photons and in brightness.
-import ./acceptance { Confidence, Signal }
+import ./acceptance { Confidence }
 import ./belt { Interval }
 import ./sensitivity { expected_upper_limit }
+import ./strengths { Signal }
 import ./targets { Totals }
 
 // In cm² s. No telescope comes near these bounds, which keep a brightness from overflowing.

@@ -1,10 +1,11 @@
 // Writes the report, which has a block of lines for each target.
 import printf
 import unicode
-import ./acceptance { Confidence, Photons, Signal }
+import ./acceptance { Confidence }
 import ./libm { Libm }
 import ./limits { Limits, Sensitivity }
 import ./segments { Kilometers, Segment }
+import ./strengths { Photons, Signal }
 import ./targets { Target, Totals }
 
 // Everything that the user chooses. None of it comes from the counts.

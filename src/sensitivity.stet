@@ -1,11 +1,12 @@
 // How well a flight could be expected to do, which is known before any photon is counted.
-import ./acceptance { Background, Confidence, Counts }
+import ./acceptance { Confidence, Counts }
 import ./belt { Belt }
 import ./poisson { Distribution }
+import ./strengths { Expected }
 
 // Feldman and Cousins's sensitivity: the mean upper limit, in photons, over many flights that have
 // this background and no source. The counts that aren't listed are too rare to show in it.
-pub fn expected_upper_limit(background: Background, confidence: Confidence) -> F64 {
+pub fn expected_upper_limit(background: Expected, confidence: Confidence) -> F64 {
   claim before Belt.new(its_background, its_confidence, _) {
     identical(its_background, background) and its_confidence == confidence
   }

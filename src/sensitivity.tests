@@ -2,7 +2,7 @@ import ./model
 
 // Table XII of the paper, at 90%. Its figures include the smoothing that NOTES.md describes, which
 // lengthens some of the intervals that are averaged.
-const published: List<(Background, F64)> = [
+const published: List<(Expected, F64)> = [
   (0.0, 2.44),
   (0.5, 2.86),
   (1.0, 3.28),
@@ -20,7 +20,7 @@ test "sensitivities are within 1% of the published table" {
 }
 
 test "it's the mean of the upper limits that background alone would give" {
-  background: Background = each(0.0, 0.2, 4.0)
+  background: Expected = each(0.0, 0.2, 4.0)
   confidence: Confidence = each(0.6827, 0.99)
   whole = Belt.new(background, confidence, Counts { first: 0, end: 30 })
   var mean = 0.0

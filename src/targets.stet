@@ -1,8 +1,8 @@
 // Sorts the segments into targets, and adds up each target's usable ones.
 import math
-import ./acceptance { Background }
 import ./poisson { Count, max_photons }
 import ./segments { Exclusion, Measurements, Segment }
+import ./strengths { Expected }
 
 pub data Used { name: Text, measured: Measurements }
 pub data LeftOut { name: Text, why: Exclusion }
@@ -66,7 +66,7 @@ fn Target.new(name: Str, own: [Segment]) -> Target {
 // A sum of Poisson counts is a Poisson count, so a target's segments act as one long observation.
 pub data Totals {
   counts: Count,
-  background: Background,
+  background: Expected,
   clear_seconds: F64,  // the live time that would collect as much light with no atmosphere
 }
 
@@ -94,7 +94,7 @@ pub fn Target.totals(self) -> Totals {
   }
 
   // Exact sums don't depend on the order of the segments.
-  background = Background.of(math.exact_sum(@usable.map(segment => segment.measured.background)))
+  background = Expected.of(math.exact_sum(@usable.map(segment => segment.measured.background)))
     else fail TooManyPhotons {}
   clear_seconds =
     math.exact_sum(@usable.map(segment => segment.measured.seconds * segment.measured.transmission))
