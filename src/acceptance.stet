@@ -1,4 +1,5 @@
 // Decides which counts a signal strength accepts, by Feldman and Cousins's ranking.
+import ./fits { Ranks }
 import ./poisson { Distribution, Probability, whole_part }
 import ./strengths { Hypothesis }
 
@@ -15,16 +16,39 @@ pub fn Counts.has(self, count: Int) -> Bool { @first <= count < @end }
 pub type Ranking {
   pub readonly hypothesis: Hypothesis,
   pub readonly chances: Distribution,
-  start: Size,  // the lowest count that a stronger signal would fit better
+  measured: Ranks?,  // none if the background is known, since a formula then gives the ranks
 }
-  claim @chances.mean == @hypothesis.mean()
+  claim match @measured {
+    none => @chances.mean == @hypothesis.mean()
+    some(ranks) => ranks.signal == @hypothesis.signal
+      and identical(@chances.mean, ranks.off.mean(F64(ranks.signal)))
+  }
 
 pub fn Ranking.known(hypothesis: Hypothesis) -> Ranking {
-  mean = hypothesis.mean()
-  Ranking { hypothesis, chances: Distribution.new(mean), start: whole_part(mean) + 1 }
+  Ranking { hypothesis, chances: Distribution.new(hypothesis.mean()), measured: none }
 }
 
-pub fn Ranking.rank(self, count: Size) -> F64 { @hypothesis.rank(count) }
+pub fn Ranking.from_ranks(take ranks: Ranks) -> Ranking {
+  claim any Distribution.measured(signal, off) returned chances {
+    identical(signal, F64(ranks.signal))
+      and identical(off, ranks.off)
+      and identical(chances, result.chances)
+  }
+
+  Ranking {
+    hypothesis: Hypothesis { signal: ranks.signal, background: ranks.off.expected },
+    chances: Distribution.measured(F64(ranks.signal), ranks.off),
+    measured: ranks,
+  }
+}
+
+pub fn Ranking.rank(self, count: Size) -> F64 {
+  ranks = @measured else return @hypothesis.rank(count)
+  ranks.by_count.get(count) else -F64.infinity()  // A count that's too high to list ranks last.
+}
+
+// The lowest count that a stronger signal would fit better.
+pub fn Ranking.start(self) -> Size { @measured?.start else (whole_part(@hypothesis.mean()) + 1) }
 
 // Takes counts in order of rank until they hold the requested probability. Rank falls away on both
 // sides of `start`, so the next best count is always a neighbor of those already taken.
@@ -36,11 +60,13 @@ pub fn Ranking.accepted_counts(self, confidence: Confidence) -> Counts {
     or range_list(result.first, result.end).sum(count => @chances.probability(count))
       < confidence + max(@chances.probability(result.first), @chances.probability(result.end - 1))
 
-  var first = @start, end = @start, held: Probability = 0
+  start = @start()
+  var first = start, end = start, held: Probability = 0
   var rank_below = @rank_below(first), rank_above = @rank(end)
 
-  // With no signal, all counts up to the background tie at the top rank, 0. They're accepted
-  // together, or a count far below the background could be left with no interval at all.
+  // The counts that this strength fits best are just below `start`, and tie at the top rank, 0.
+  // With no signal, that's all those up to the background. They're accepted together, or a count
+  // far below the background could be left with no interval at all.
   while held < confidence or rank_below >= 0.0 {
     invariant first <= end
     invariant held == range_list(first, end).sum(count => @chances.probability(count))

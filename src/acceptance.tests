@@ -1,7 +1,10 @@
 import sim
 import tasks
+import ./fits { BestFits }
 import ./libm { Libm }
 import ./model
+import ./poisson { Count, OffSource }
+import ./samples { off_source }
 import ./strengths { Expected, Photons, Signal }
 
 fn accepted(signal: Signal, background: Expected, confidence: Confidence) -> Counts {
@@ -71,4 +74,57 @@ test "the accepted counts truly hold the confidence, at any mean" (
   }
 
   expect held >= F64(confidence)
+}
+
+test "over a measured background, it accepts the same counts as the model" {
+  set_time_limit(120s)
+  (off_counts, ratio, confidence): (Count, F64, Confidence) =
+    each((0, 1.0, 0.9), (4, 1.0, 0.99), (7, 0.3, 0.6827), (1, 4.0, 0.3), (900, 0.01, 0.95))
+  var best = BestFits.new(off_source(off_counts, ratio))
+  background = model.background_chances(off_counts, ratio, 35)
+  for step, expected in model.measured_belt(background, F64(confidence), 2000) {
+    counts = Ranking.from_ranks(best.ranks(Photons.units(5 * step))).accepted_counts(confidence)
+    expect List.filled_by(counts.end - counts.first, offset => counts.first + offset) == expected
+  }
+}
+
+fn with_no_signal(off: OffSource) -> Ranking {
+  var best = BestFits.new(off)
+  Ranking.from_ranks(best.ranks(0))
+}
+
+test "with no signal, every count up to a measured background is accepted" {
+  (off_counts, ratio) = each((0, 0.0), (5, 1e-320), (4, 1.0), (3, 10.0), (1_000_000, 0.0001))
+  off = off_source(off_counts, ratio)
+  ranking = with_no_signal(off)
+  confidences: List<Confidence> = [0.01, 0.9, 0.9999999]
+  for confidence in confidences {
+    counts = ranking.accepted_counts(confidence)
+    expect counts.first == 0 and counts.has(whole_part(off.expected))
+  }
+}
+
+// Both counts are Poisson here, with the true background. A lower limit can only be above 0 if the
+// strength 0 rejects the count. Counts beyond those that are tried are taken as false detections.
+test "an empty field is detected no more often than the confidence allows, at any rate" {
+  set_time_limit(120s)
+  (ratio, most_off, top_rate) =
+    each((0.02, 150, 80.0), (1.0 / 3.0, 70, 25.0), (1.0, 50, 15.0), (2.0, 35, 8.0), (10.0, 16, 2.0))
+  rankings = List.filled_by(most_off, off_counts => with_no_signal(off_source(off_counts, ratio)))
+  confidences: List<Confidence> = [0.1, 0.5, 0.6827, 0.9, 0.99, 0.9999999]
+  for confidence in confidences {
+    quiet = rankings.map(ranking => ranking.accepted_counts(confidence))
+    for step in 0..=50 {
+      off_mean = top_rate * (F64(step) / 50.0).powi(2)
+      var undetected = 0.0
+      for off_counts, counts in quiet {
+        off_chance = model.probability(off_counts, off_mean)
+        for count in counts.first..counts.end {
+          undetected += off_chance * model.probability(count, off_mean * ratio)
+        }
+      }
+
+      expect undetected >= F64(confidence)
+    }
+  }
 }

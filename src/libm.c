@@ -26,8 +26,8 @@ static F64List libm_poisson(double mean, int64_t first, int64_t size) {
 // So each count takes one step, where adding up its ways of being signal or background would take
 // thousands. Nothing is subtracted, so a step only adds a few ulps of error. It always starts from
 // a count of 0, so a count's result doesn't depend on which others are asked for.
-static F64List log_measured(double signal, int64_t off_counts, double ratio, int64_t first,
-                            int64_t size) {
+static F64List libm_log_measured(double signal, int64_t off_counts, double ratio, int64_t first,
+                                 int64_t size) {
   const double q = ratio / (1 + ratio), shape = (double)off_counts + 1;
   const double log_of_none = -signal - shape * log1p(ratio);
 
@@ -51,7 +51,7 @@ static F64List log_measured(double signal, int64_t off_counts, double ratio, int
 
 static F64List libm_measured(double signal, int64_t off_counts, double ratio, int64_t first,
                              int64_t size) {
-  F64List logs = log_measured(signal, off_counts, ratio, first, size), probabilities = {0};
+  F64List logs = libm_log_measured(signal, off_counts, ratio, first, size), probabilities = {0};
   for (int64_t at = 0; at < size; at++) stet_push(&probabilities, exp(logs.data[at]));
   return probabilities;
 }

@@ -12,4 +12,9 @@ pub port Libm {
   measured(signal: F64, off_counts: Size, ratio: F64, first: Size, size: Size) readonly
     -> List<Fraction>
     guarded claim result.size == size
+
+  // The logarithms of those, which tell counts apart however unlikely they are.
+  log_measured(signal: F64, off_counts: Size, ratio: F64, first: Size, size: Size) readonly
+    -> List<F64>
+    guarded claim result.size == size
 }

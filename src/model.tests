@@ -14,11 +14,16 @@ pub fn accepted(signal: F64, background: F64, confidence: F64) -> List<Int> {
     probability(count, signal + background) / probability(count, best_signal + background)
   })
 
+  best_ranked(ratios, confidence, count => probability(count, signal + background))
+}
+
+// Takes enough counts in order of their likelihood ratios, and all that tie for first place.
+fn best_ranked(ratios: [F64], confidence: F64, chance_of: fn(Int) -> F64) -> List<Int> {
   var taken = List<Int>(), held = 0.0
-  for count in List.filled_by(100, count => count).sorted_by(count => -ratios[count]) {
+  for count in List.filled_by(ratios.size, count => count).sorted_by(count => -ratios[count]) {
     if held >= confidence and ratios[count] < 1.0 { break }
     taken.push(count)
-    held += probability(count, signal + background)
+    held += chance_of(count)
   }
 
   taken.sorted()
@@ -66,5 +71,28 @@ pub fn with_signal(background: [F64], signal: F64) -> List<F64> {
     }
 
     chance
+  })
+}
+
+// Returns each count's greatest chance at any strength, trying every 0.005 photons.
+pub fn greatest_chances(background: [F64]) -> List<F64> {
+  var greatest = List.filled(background.size, 0.0)
+  for step in 0..200 * background.size {
+    for count, chance in with_signal(background, F64(step) / 200.0) {
+      greatest[count] = max(greatest[count], chance)
+    }
+  }
+
+  greatest
+}
+
+// Returns the counts that each strength accepts over a measured background, every 0.005 photons.
+// It knows as many counts as `background` does, which has to be well over those that are accepted.
+pub fn measured_belt(background: [F64], confidence: F64, steps: Size) -> List<List<Int>> {
+  greatest = greatest_chances(background)
+  List.filled_by(steps, step => {
+    chances = with_signal(background, F64(step) / 200.0)
+    ratios = List.filled_by(chances.size, count => chances[count] / greatest[count])
+    best_ranked(ratios, confidence, count => chances[count])
   })
 }

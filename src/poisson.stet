@@ -21,7 +21,7 @@ pub data OffSource {
 }
 
 // The true mean is a little above `expected`, since a count of 0 doesn't show that the sky is dark.
-fn OffSource.mean(self, signal: F64) -> F64 { signal + F64(@counts + 1) * @ratio }
+pub fn OffSource.mean(self, signal: F64) -> F64 { signal + F64(@counts + 1) * @ratio }
 
 // By Bernstein's inequality, less than 1e-9 of the probability lies further than this from the mean
 // on each side. A short time off source makes the upper tail long.
@@ -66,6 +66,8 @@ pub fn Distribution.new(mean: F64) -> Distribution {
 // The count on source, which is the signal's Poisson photons plus the measured background's.
 pub fn Distribution.measured(signal: F64, off: OffSource) -> Distribution {
   require signal >= 0.0
+
+  claim identical(result.mean, off.mean(signal))
 
   // Each count is listed with what the C code gave for it here, or a little less.
   claim any Libm.measured(asked_signal, off_counts, ratio, asked_first, _) returned computed {
