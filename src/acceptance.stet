@@ -1,11 +1,20 @@
 // Decides which counts a signal strength accepts, by Feldman and Cousins's ranking.
-import ./fits { Ranks }
-import ./poisson { Distribution, Probability, whole_part }
-import ./strengths { Hypothesis }
+import ./fits { BestFits, Ranks }
+import ./poisson { Distribution, OffSource, Probability, whole_part }
+import ./strengths { Expected, Hypothesis, Signal }
 
 // The highest is a little over five sigma, and leaves room for probabilities being rounded down.
 pub type Confidence = Probability
   where 0 < it <= 0.9999999, "has to be above 0 and at most 0.9999999, as in 0.9 for 90%"
+
+pub type Background = known(Expected) | measured(OffSource)
+
+pub fn Background.expected(self) -> Expected {
+  match self {
+    :known(photons) => photons
+    :measured(off) => off.expected
+  }
+}
 
 // The counts from `first` up to `end`, which isn't one of them.
 pub data Counts { first: Size, end: Size }
@@ -28,7 +37,7 @@ pub fn Ranking.known(hypothesis: Hypothesis) -> Ranking {
   Ranking { hypothesis, chances: Distribution.new(hypothesis.mean()), measured: none }
 }
 
-pub fn Ranking.from_ranks(take ranks: Ranks) -> Ranking {
+fn Ranking.from_ranks(take ranks: Ranks) -> Ranking {
   claim any Distribution.measured(signal, off) returned chances {
     identical(signal, F64(ranks.signal))
       and identical(off, ranks.off)
@@ -40,6 +49,15 @@ pub fn Ranking.from_ranks(take ranks: Ranks) -> Ranking {
     chances: Distribution.measured(F64(ranks.signal), ranks.off),
     measured: ranks,
   }
+}
+
+// Whether the ranking was worked out at this strength, and with this background.
+pub spec fn Ranking.is_for(self, signal: Signal, background: Background) -> Bool {
+  identical(@hypothesis, Hypothesis { signal, background: background.expected() })
+    and match background {
+      :known(_) => @measured is none
+      :measured(off) => @measured is some(ranks) and identical(ranks.off, off)
+    }
 }
 
 pub fn Ranking.rank(self, count: Size) -> F64 {
@@ -93,4 +111,31 @@ pub fn Ranking.accepted_counts(self, confidence: Confidence) -> Counts {
 
 fn Ranking.rank_below(self, count: Size) -> F64 {
   if count == 0 { -F64.infinity() } else { @rank(count - 1) }
+}
+
+// Gives the ranking at any strength over one background, and keeps the work that they share.
+pub type Ranker = known(Expected) | measured(BestFits)
+
+pub fn Ranker.new(background: Background) -> Ranker {
+  match background {
+    :known(photons) => :known(photons)
+    :measured(off) => :measured(BestFits.new(off))
+  }
+}
+
+pub spec fn Ranker.background(self) -> Background {
+  match self {
+    :known(photons) => :known(photons)
+    :measured(best) => :measured(best.off)
+  }
+}
+
+pub fn Ranker.at(edit self, signal: Signal) -> Ranking {
+  claim identical(@background(), (old self).background())
+  claim result.is_for(signal, @background())
+
+  match edit self {
+    :known(background) => Ranking.known(Hypothesis { signal, background })
+    :measured(best) => Ranking.from_ranks(best.ranks(signal))
+  }
 }

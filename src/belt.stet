@@ -1,21 +1,16 @@
 // A confidence belt is the counts accepted at each tested signal strength. Read the other way, it
 // gives each count its interval.
-import ./acceptance { Confidence, Counts, Ranking }
-import ./strengths { Expected, Hypothesis, Signal, next_tested, tested_strength }
+import ./acceptance { Background, Confidence, Counts, Ranker, Ranking }
+import ./strengths { Hypothesis, Signal, next_tested, tested_strength }
 
 pub type Interval { pub readonly lower: Signal, pub readonly upper: Signal }
   claim @lower < @upper
 
 type Row { signal: Signal, accepted: Counts, ranking: ProofOnly<Ranking> }
 
-spec fn Row.hypothesis(self, background: Expected) -> Hypothesis {
-  Hypothesis { signal: @signal, background }
-}
-
 // Whether a row was worked out at its own strength, with this background and confidence.
-spec fn Row.is_right(self, background: Expected, confidence: Confidence) -> Bool {
-  identical(@ranking.hypothesis, @hypothesis(background))
-    and @accepted == @ranking.accepted_counts(confidence)
+spec fn Row.is_right(self, background: Background, confidence: Confidence) -> Bool {
+  @ranking.is_for(@signal, background) and @accepted == @ranking.accepted_counts(confidence)
 }
 
 spec data Steps { count: Int }
@@ -23,7 +18,7 @@ spec data Steps { count: Int }
 // The part of a belt that decides the intervals of some counts. It has every tested strength that
 // could accept one of them, and one more at each end unless it starts at 0.
 pub type Belt {
-  pub readonly background: Expected,
+  pub readonly background: Background,
   pub readonly confidence: Confidence,
   counts: Counts,
   rows: List<Row>,
@@ -32,16 +27,15 @@ pub type Belt {
   // The rows are an unbroken run of the tested strengths, which depend on the background alone.
   claim @skipped.count >= 0
   claim every at, row in @rows {
-    row.signal.units == tested_strength(@background, @skipped.count + at)
+    row.signal.units == tested_strength(@background.expected(), @skipped.count + at)
   }
 
   // A strength is only left out if it's beyond one that's too faint or too bright. That such
   // strengths all reject the counts is only tested.
   claim @rows.first() is some(row)
-    and (row.signal == 0 or is_too_faint(row.hypothesis(@background), @counts.first, @confidence))
+    and (row.signal == 0 or is_too_faint(row.signal, @background, @counts.first, @confidence))
   claim @counts.first < @counts.end
-  claim @rows.last() is some(row)
-    and is_too_bright(row.hypothesis(@background), @counts.end - 1, @confidence)
+  claim @rows.last() is some(row) and is_too_bright(row.ranking, @counts.end - 1, @confidence)
 
   claim every row in @rows { row.is_right(@background, @confidence) }
 
@@ -55,36 +49,37 @@ pub type Belt {
     every j in i + 1..@rows.size { @rows[i].signal < @rows[j].signal }
   }
 
-pub fn Belt.new(background: Expected, confidence: Confidence, counts: Counts) -> Belt {
+pub fn Belt.new(background: Background, confidence: Confidence, counts: Counts) -> Belt {
   require counts.first < counts.end
 
   claim identical(result.background, background) and result.confidence == confidence
   claim result.counts == counts
 
-  var hypothesis = Hypothesis { signal: 0, background }
+  expected = background.expected()
+  var hypothesis = Hypothesis { signal: 0, background: expected }
   spec var skipped = 0
-  while is_too_faint(next_tested(hypothesis), counts.first, confidence) {
-    invariant identical(hypothesis.background, background)
-    invariant skipped >= 0 and hypothesis.signal.units == tested_strength(background, skipped)
-    invariant hypothesis.signal == 0 or is_too_faint(hypothesis, counts.first, confidence)
+  while is_too_faint(next_tested(hypothesis).signal, background, counts.first, confidence) {
+    invariant identical(hypothesis.background, expected)
+    invariant skipped >= 0 and hypothesis.signal.units == tested_strength(expected, skipped)
+    invariant hypothesis.signal == 0
+      or is_too_faint(hypothesis.signal, background, counts.first, confidence)
 
     hypothesis = next_tested(hypothesis)
     spec skipped += 1
   }
 
-  var rows = List<Row>()
+  var rows = List<Row>(), ranker = Ranker.new(background)
   loop {
-    invariant identical(hypothesis.background, background)
+    invariant identical(ranker.background(), background)
+    invariant identical(hypothesis.background, expected)
     invariant every row in rows { row.is_right(background, confidence) }
-    invariant hypothesis.signal.units == tested_strength(background, skipped + rows.size)
-    invariant every at, row in rows {
-      row.signal.units == tested_strength(background, skipped + at)
-    }
+    invariant hypothesis.signal.units == tested_strength(expected, skipped + rows.size)
+    invariant every at, row in rows { row.signal.units == tested_strength(expected, skipped + at) }
 
-    ranking = Ranking.known(hypothesis)
+    ranking = ranker.at(hypothesis.signal)
     accepted = ranking.accepted_counts(confidence)
     rows.push(Row { signal: hypothesis.signal, accepted, ranking: proof_only(ranking) })
-    if is_too_bright(hypothesis, counts.end - 1, confidence) {
+    if is_too_bright(ranking, counts.end - 1, confidence) {
       return Belt {
         background,
         confidence,
@@ -129,7 +124,7 @@ pub fn Belt.interval(self, count: Size) -> Interval {
   Interval { lower: @rows[max(first - 1, 0)].signal, upper: @rows[last + 1].signal }
 }
 
-pub fn interval(count: Size, background: Expected, confidence: Confidence) -> Interval {
+pub fn interval(count: Size, background: Background, confidence: Confidence) -> Interval {
   claim any Belt.new returned belt {
     identical(belt.background, background)
       and belt.confidence == confidence
@@ -141,18 +136,30 @@ pub fn interval(count: Size, background: Expected, confidence: Confidence) -> In
 }
 
 // Whether this strength and all weaker ones are sure to reject this count and all higher ones.
-fn is_too_faint(hypothesis: Hypothesis, count: Size, confidence: Confidence) -> Bool {
-  hypothesis.mean() < F64(count) and is_out_of_reach(hypothesis, count, confidence)
+fn is_too_faint(
+  signal: Signal,
+  background: Background,
+  count: Size,
+  confidence: Confidence,
+) -> Bool {
+  match background {
+    :known(photons) => {
+      hypothesis = Hypothesis { signal, background: photons }
+      hypothesis.mean() < F64(count) and is_out_of_reach(hypothesis.rank(count), confidence)
+    }
+    // A rank would cost as much as the row that's skipped, and only listed counts are accepted.
+    :measured(off) => off.last_listed(F64(signal)) < count
+  }
 }
 
 // Whether this strength and all stronger ones are sure to reject this count and all lower ones.
-fn is_too_bright(hypothesis: Hypothesis, count: Size, confidence: Confidence) -> Bool {
-  hypothesis.mean() > F64(count) and is_out_of_reach(hypothesis, count, confidence)
+fn is_too_bright(ranking: Ranking, count: Size, confidence: Confidence) -> Bool {
+  count < ranking.start() and is_out_of_reach(ranking.rank(count), confidence)
 }
 
 // By Chernoff's bound, the counts with a likelihood ratio of r or less hold at most r on each side.
 // So if 2r is under 1 - confidence, better counts fill the acceptance region first. Another factor
 // of 2 allows for probabilities being rounded down.
-fn is_out_of_reach(hypothesis: Hypothesis, count: Size, confidence: Confidence) -> Bool {
-  hypothesis.rank(count) < ((1.0 - F64(confidence)) / 4.0).ln()
+fn is_out_of_reach(rank: F64, confidence: Confidence) -> Bool {
+  rank < ((1.0 - F64(confidence)) / 4.0).ln()
 }

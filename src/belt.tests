@@ -1,8 +1,9 @@
 import sim
 import tasks
 import ./model
-import ./poisson { whole_part }
-import ./strengths { Photons }
+import ./poisson { Count, whole_part }
+import ./samples { off_source }
+import ./strengths { Expected, Photons }
 
 // Count, background, confidence and interval, from Tables II, IV, VI and VIII of Feldman and
 // Cousins, Phys. Rev. D 57, 3873 (1998).
@@ -34,15 +35,15 @@ const published: List<(Size, Expected, Confidence, Signal, Signal)> = [
 // The paper gives its own precision as 0.01.
 test "intervals agree with the published tables" {
   for (count, background, confidence, lower, upper) in published {
-    found = interval(count, background, confidence)
+    found = interval(count, :known(background), confidence)
     expect (found.lower - lower).abs() <= 0.01 and (found.upper - upper).abs() <= 0.01
   }
 }
 
 // The paper has 1.08 here, after a smoothing that NOTES.md describes.
 test "fewer photons than background still give a positive upper limit" {
-  expect interval(0, 3.0, 0.9) == Interval { lower: 0, upper: 0.955 }
-  deficit = interval(0, each(0.5, 15.0, 2000.0), each(0.01, 0.9, 0.9999999))
+  expect interval(0, :known(3.0), 0.9) == Interval { lower: 0, upper: 0.955 }
+  deficit = interval(0, :known(each(0.5, 15.0, 2000.0)), each(0.01, 0.9, 0.9999999))
   expect deficit.lower == 0 and deficit.upper > 0
 }
 
@@ -58,7 +59,7 @@ test "an interval ends one step outside the strengths that the model accepts" {
   for count in 0..=10 {
     first = regions.find_where(region => region.has(count)) else panic("no strength accepts it")
     last = regions.find_last_where(region => region.has(count)) else panic("it was just found")
-    expect interval(count, background, confidence) == Interval {
+    expect interval(count, :known(background), confidence) == Interval {
       lower: Photons.units(max(first - 1, 0) * 5),
       upper: Photons.units(last * 5 + 5),
     }
@@ -68,7 +69,7 @@ test "an interval ends one step outside the strengths that the model accepts" {
 test "intervals catch the true signal often enough, even between tested strengths" {
   background: Expected = each(0.0, 4.0, 11.3)
   confidence: Confidence = each(0.6827, 0.9, 0.9999994)
-  belt = Belt.new(background, confidence, Counts { first: 0, end: 70 })
+  belt = Belt.new(:known(background), confidence, Counts { first: 0, end: 70 })
   intervals = List.filled_by(70, count => belt.interval(count))
   for step in 0..2000 {
     truth = F64(step) * 0.00731
@@ -85,7 +86,7 @@ test "intervals catch the true signal often enough, even between tested strength
 
 // NOTES.md has an open question about this case.
 test "a strength that accepts a count beyond its interval is still caught often enough" {
-  belt = Belt.new(15.0, 0.9, Counts { first: 0, end: 40 })
+  belt = Belt.new(:known(15.0), 0.9, Counts { first: 0, end: 40 })
   truth = 1.2365
   expect model.accepted(truth, 15.0, 0.9).has(4) and belt.interval(4).upper == 0.975
 
@@ -103,14 +104,14 @@ test "a strength that accepts a count beyond its interval is still caught often 
 test "a count's interval is the same whichever part of the belt is built" {
   background: Expected = each(2.5, 1590.0)
   first = whole_part(background)
-  wide = Belt.new(background, 0.9, Counts { first: 0, end: first + 100 })
+  wide = Belt.new(:known(background), 0.9, Counts { first: 0, end: first + 100 })
   for count in [0, first, first + 90] {
-    expect wide.interval(count) == interval(count, background, 0.9)
+    expect wide.interval(count) == interval(count, :known(background), 0.9)
   }
 }
 
 test "many photons give the Gaussian interval, 1.645 standard deviations each way" {
-  found = interval(12_500, 2500.0, 0.9)
+  found = interval(12_500, :known(2500.0), 0.9)
   expect (found.lower - 9816).abs() < 2 and (found.upper - 10_184).abs() < 2
 }
 
@@ -118,14 +119,14 @@ type Few = Int where 0 <= it <= 40
 type Faint = F64 where 0.0 <= it <= 40.0
 
 test "an interval includes the best fit" (count: Few, background: Faint, confidence: Confidence) {
-  found = interval(count, background, confidence)
+  found = interval(count, :known(background), confidence)
   expect F64(found.lower) <= max(F64(count) - background, 0.0) <= F64(found.upper)
 }
 
 test "each row has the counts that the model accepts at its strength" {
   background: Expected = each(0.0, 6.3)
   confidence: Confidence = each(0.5, 0.95)
-  for row in Belt.new(background, confidence, Counts { first: 12, end: 14 }).rows {
+  for row in Belt.new(:known(background), confidence, Counts { first: 12, end: 14 }).rows {
     expected = model.accepted(F64(row.signal), background, F64(confidence))
     expect row.accepted == Counts { first: expected[0], end: expected[0] + expected.size }
   }
@@ -162,9 +163,11 @@ test "nothing beyond a strength that's too faint or too bright accepts the count
   highest = accepted_at(weaker, confidence).end - 1
   lowest = accepted_at(stronger, confidence).first
   for hypothesis in [weaker, stronger] {
+    ranking = Ranking.known(hypothesis)
+    known = Background.known(hypothesis.background)
     for below in [0, 1, 10] {
-      expect not is_too_faint(hypothesis, max(highest - below, 0), confidence)
-      expect not is_too_bright(hypothesis, lowest + below, confidence)
+      expect not is_too_faint(hypothesis.signal, known, max(highest - below, 0), confidence)
+      expect not is_too_bright(ranking, lowest + below, confidence)
     }
   }
 }
@@ -175,7 +178,7 @@ test "a belt leaves out no strength that accepts its count" {
   (count, background): (Size, Expected) =
     each((0, 0.0), (0, 30.0), (25, 0.4), (40, 35.5), (1650, 1590.0))
   confidence: Confidence = each(0.01, 0.9, 0.9999999)
-  rows = Belt.new(background, confidence, Counts { first: count, end: count + 1 }).rows
+  rows = Belt.new(:known(background), confidence, Counts { first: count, end: count + 1 }).rows
   (weakest, strongest) = (rows[0].signal, rows[rows.size - 1].signal)
   var hypothesis = Hypothesis { signal: 0, background }
   while hypothesis.signal < strongest + 20 {
@@ -188,10 +191,51 @@ test "a belt leaves out no strength that accepts its count" {
 }
 
 test "a belt that was cut off too soon is never passed off as an interval" {
-  whole = Belt.new(0.0, 0.9, Counts { first: 20, end: 21 })
+  whole = Belt.new(:known(0.0), 0.9, Counts { first: 20, end: 21 })
   is_start_lost = each(true, false)
   var cut = copy whole
   cut.rows.retain(row => if is_start_lost { row.signal > 15 } else { row.signal < 25 })
   sim.allow_panics(1)
   expect tasks.isolated(() => cut.interval(20)) fails tasks.StopReport { .. }
+}
+
+test "over a measured background, an interval ends one step outside what the model accepts" {
+  set_time_limit(120s)
+  (off_counts, ratio, confidence): (Count, F64, Confidence) =
+    each((0, 1.0, 0.9), (12, 0.5, 0.9), (2, 0.05, 0.99), (1, 3.0, 0.5))
+  background = model.background_chances(off_counts, ratio, 35)
+  regions = model.measured_belt(background, F64(confidence), 4000)
+  for count in [0, 1, 4, 7] {
+    first = regions.find_where(region => region.has(count)) else panic("no strength accepts it")
+    last = regions.find_last_where(region => region.has(count)) else panic("it was just found")
+    expect interval(count, :measured(off_source(off_counts, ratio)), confidence) == Interval {
+      lower: Photons.units(max(first - 1, 0) * 5),
+      upper: Photons.units(last * 5 + 5),
+    }
+  }
+}
+
+test "a background that's measured for long enough is as good as known" {
+  count = each(0, 7, 15)
+  expect interval(count, :measured(off_source(1_000_000, 4e-6)), 0.9)
+    == interval(count, :known(4.0), 0.9)
+}
+
+// This tries every third strength from 0 to well past the belt's end, with no count in mind.
+test "over a measured background, a count only chooses which part of one belt is built" {
+  set_time_limit(120s)
+  (count, off_counts, ratio) = each((0, 0, 1.0), (0, 60, 0.5), (60, 1, 0.2), (50, 0, 1.0))
+  confidence: Confidence = each(0.01, 0.9999999)
+  background = Background.measured(off_source(off_counts, ratio))
+  rows = Belt.new(background, confidence, Counts { first: count, end: count + 1 }).rows
+  skipped = rows[0].signal.units / 5
+  var ranker = Ranker.new(background)
+  for step in 0..skipped + rows.size + 2000 by 3 {
+    accepted = ranker.at(Photons.units(5 * step)).accepted_counts(confidence)
+    if rows.get(step - skipped) is some(row) {
+      expect accepted == row.accepted
+    } else {
+      expect not accepted.has(count)
+    }
+  }
 }

@@ -1,7 +1,8 @@
 import ./poisson { Count }
+import ./samples { off_source }
 
 fn limits_for(counts: Count, clear_seconds: F64, area_cm2: F64) -> Limits? {
-  Limits.find(Totals { counts, background: 4.0, clear_seconds }, area_cm2, 0.9)
+  Limits.find(Totals { counts, background: :known(4.0), clear_seconds }, area_cm2, 0.9)
 }
 
 test "seven photons over a background of four give an upper limit" {
@@ -27,4 +28,15 @@ test "behind an opaque sky there's no limit" { expect limits_for(7, 0.0, 20.0) i
 test "an exposure that would overflow or vanish is refused" {
   size = each(1e-200, 1e200, F64.infinity())
   expect limits_for(7, size, size) fails ExposureOutOfRange {}
+}
+
+fn nodding_limits(counts: Count) -> Limits {
+  totals = Totals { counts, background: :measured(off_source(4, 1.0)), clear_seconds: 500.0 }
+  Limits.find(totals, 20.0, 0.9) else panic("it has exposure")
+}
+
+test "with a measured background, the sensitivity is the same whatever is counted on source" {
+  seven_seen = nodding_limits(7)
+  expect seven_seen.signal.upper == 8.985 and seven_seen.sensitivity.photons.is_near(6.45, 0.005)
+  expect nodding_limits(each(0, 100)).sensitivity == seven_seen.sensitivity
 }

@@ -140,7 +140,7 @@ fn is_under_half(upper: Signal, expected: Sensitivity) -> Bool {
 }
 
 fn photons_text(totals: Totals) -> Text {
-  background = totals.background.to_fixed(9).without_trailing_zeros()
+  background = totals.background.expected().to_fixed(9).without_trailing_zeros()
   "{totals.counts} counted, {background} expected from background"
 }
 

@@ -1,5 +1,6 @@
 // Sorts the segments into targets, and adds up each target's usable ones.
 import math
+import ./acceptance { Background }
 import ./poisson { Count, max_photons }
 import ./segments { Exclusion, Measurements, Segment }
 import ./strengths { Expected }
@@ -66,7 +67,7 @@ fn Target.new(name: Str, own: [Segment]) -> Target {
 // A sum of Poisson counts is a Poisson count, so a target's segments act as one long observation.
 pub data Totals {
   counts: Count,
-  background: Expected,
+  background: Background,
   clear_seconds: F64,  // the live time that would collect as much light with no atmosphere
 }
 
@@ -77,7 +78,10 @@ pub fn Target.totals(self) -> Totals {
   spec all_background = math.exact_sum(@usable.map(segment => segment.measured.background))
   claim succeeds == (all_counts <= 1_000_000 and 0.0 <= all_background <= 1e6)
   claim if succeeds { result.counts == all_counts }
-  claim if succeeds { identical(result.background, all_background) }
+  claim if succeeds {
+    result.background is :known(photons) and identical(photons, all_background)
+  }
+
   claim if succeeds {
     identical(
       result.clear_seconds,
@@ -98,5 +102,5 @@ pub fn Target.totals(self) -> Totals {
     else fail TooManyPhotons {}
   clear_seconds =
     math.exact_sum(@usable.map(segment => segment.measured.seconds * segment.measured.transmission))
-  Totals { counts, background, clear_seconds }
+  Totals { counts, background: :known(background), clear_seconds }
 }

@@ -13,7 +13,7 @@ test "only usable segments are added up, each weighted by its own transmission" 
     dropout,
   ]
 
-  expect totals_of(segments) == Totals { counts: 7, background: 4.0, clear_seconds: 350.0 }
+  expect totals_of(segments) == Totals { counts: 7, background: :known(4.0), clear_seconds: 350.0 }
 }
 
 test "targets keep their order and their own segments" {
@@ -24,13 +24,13 @@ test "targets keep their order and their own segments" {
 }
 
 test "a target with no usable segment is kept, with nothing in its totals" {
-  expect totals_of([dropout]) == Totals { counts: 0, background: 0.0, clear_seconds: 0.0 }
+  expect totals_of([dropout]) == Totals { counts: 0, background: :known(0.0), clear_seconds: 0.0 }
 }
 
 test "a target can have a million photons, and no more" {
   half = usable(Measurements { ..sample, counts: 500_000, background: 500_000.0 })
   expect totals_of([half, half])
-    == Totals { counts: 1_000_000, background: 1e6, clear_seconds: 100.0 }
+    == Totals { counts: 1_000_000, background: :known(1e6), clear_seconds: 100.0 }
   extra = usable(
     each(
       Measurements { ..sample, counts: 1, background: 0.0 },
@@ -74,7 +74,7 @@ test "the totals are the exact sums over the target's own usable segments" (
 
   totals = totals_of(segments)
   expect totals.counts == all_counts
-  expect totals.background * 256.0 == F64(all_background)
+  expect totals.background.expected() * 256.0 == F64(all_background)
   expect totals.clear_seconds * 256.0 == F64(all_light)
 }
 
@@ -84,7 +84,7 @@ test "small segments aren't lost beside a large one, in either order" {
   var segments = List.filled(1000, usable(small))
   segments.insert(each(0, 1000), usable(large))
   totals = totals_of(segments)
-  expect totals.background == 500_000.00000001 and totals.clear_seconds == 1e16 + 1000.0
+  expect totals.background.expected() == 500_000.00000001 and totals.clear_seconds == 1e16 + 1000.0
 }
 
 test "targets come in the order of their first segments" (rows: List<(u8, Exclusion?, u8)>) {
