@@ -31,7 +31,7 @@ type Failure = bad_data(Text) | read_failed(Text) | write_failed(Text)
 
 fn run(options: Options) {
   // The report is for the segments that were read, and the options that were given.
-  claim before segments.parse(_, min_km) { identical(min_km, options.min_altitude) }
+  claim before segments.parse(_, min_km, _) { identical(min_km, options.min_altitude) }
   claim before report.write(given, method) {
     last segments.parse returned parsed and identical(given, parsed) and identical(method, Method {
       min_altitude_km: options.min_altitude,
@@ -57,7 +57,7 @@ fn run(options: Options) {
     confidence: options.confidence else 0.9,
   }
 
-  output = report.write(segments.parse(text, method.min_altitude_km), method) catch e {
+  output = report.write(segments.parse(text, method.min_altitude_km, :staring), method) catch e {
     fail Failure.bad_data("{e}")
   }
 

@@ -72,7 +72,7 @@ fn target_rows(target: Target, method: Method) -> List<Row> {
   }
 
   // A target only goes without a limit if no light came through in any usable segment.
-  claim if succeeds and target.usable.any(segment => segment.measured.transmission > 0.0) {
+  claim if succeeds and target.usable.any(segment => segment.has_light()) {
     Limits.find returned some(_)
   }
 
@@ -103,9 +103,7 @@ fn target_rows(target: Target, method: Method) -> List<Row> {
   rows.push(("photons", photons_text(totals)))
   found = Limits.find(totals, method.area_cm2, method.confidence) else {
     // A tiny live time and transmission can multiply to 0 too.
-    if target.usable.any(segment => segment.measured.transmission > 0.0) {
-      fail limits.ExposureOutOfRange {}
-    }
+    if target.usable.any(segment => segment.has_light()) { fail limits.ExposureOutOfRange {} }
 
     return rows + [("no limit", "no light gets through the atmosphere")]
   }
@@ -120,7 +118,7 @@ fn caution_rows(target: Target, found: Limits) -> List<Row> {
   var rows = List<Row>()
   for segment in target.usable {
     // None of such a segment's photons are the source's, and yet they can make a detection.
-    if segment.measured.transmission == 0.0 {
+    if segment.measured.transmission() == 0.0 {
       rows.push(("caution", "{segment.name} is used, but lets no light through"))
     }
   }

@@ -3,6 +3,7 @@ import csv
 import unicode
 
 type Health = good | bad
+type Pointing = on | off
 
 type Name = Text where not as_seen(it).is_empty(), "can't be blank"
 pub type Kilometers = F64 where it.is_finite(), "has to be a number"
@@ -11,11 +12,29 @@ type Amount = F64 where 0.0 <= it <= F64.max_value(), "has to be 0 or more"
 type Seconds = F64 where 0.0 < it <= F64.max_value(), "has to be above 0"
 type Share = F64 where 0.0 <= it <= 1.0, "has to be from 0 to 1"
 
+// A staring telescope stays on the target, and the file gives its background. A nodding one
+// measures the background on blank sky, and the file says where it pointed.
+pub type Mode = staring | nodding
+
 pub data Measurements {
   seconds: Seconds,  // live time on the target
   counts: Count,
   background: Amount,   // photons expected in this segment with no source
   transmission: Share,  // of the source's light, through the atmosphere
+}
+
+// A nodding telescope's stay on the source, or off it.
+pub data Dwell { altitude_km: Kilometers, seconds: Seconds, counts: Count }
+
+pub type Reading = staring(Measurements) | on(Dwell, transmission: Share) | off(Dwell)
+
+// This is none off source, where there's no light to collect.
+pub fn Reading.transmission(self) -> Share? {
+  match self {
+    :staring(measured) => measured.transmission
+    :on(_, transmission) => transmission
+    :off(_) => none
+  }
 }
 
 pub table Exclusion | reason: Str {
@@ -25,12 +44,12 @@ pub table Exclusion | reason: Str {
 }
 
 // A segment that's left out has no measurements, so none can reach a limit or the report.
-pub type Status = usable(Measurements) | left_out(Exclusion)
+pub type Status = usable(Reading) | left_out(Exclusion)
 
 pub data Segment { target: Name, name: Name, status: Status }
 
-// A file needs all of these, even if no row's measurements are read.
-data Columns {
+// A file needs all of its mode's columns, even if no row's measurements are read.
+data StaringColumns {
   target: Text,
   segment: Text,
   altitude_km: Text,
@@ -41,14 +60,31 @@ data Columns {
   transmission: Text,
 }
 
+data NoddingColumns {
+  target: Text,
+  segment: Text,
+  pointing: Text,
+  altitude_km: Text,
+  health: Text,
+  seconds: Text,
+  counts: Text,
+  transmission: Text,
+}
+
 // A row is read in parts, since only its Entry always has to be valid.
 data Entry { target: Name, segment: Name, health: Health }
 data Altitude { altitude_km: Kilometers }
+data Aim { pointing: Pointing }
+data Light { transmission: Share }
 
-Columns is csv.Csv
+StaringColumns is csv.Csv
+NoddingColumns is csv.Csv
 Entry is csv.Csv
 Altitude is csv.Csv
 Measurements is csv.Csv
+Aim is csv.Csv
+Dwell is csv.Csv
+Light is csv.Csv
 
 const trimmed = csv.RecordOptions { trim_cells: true }
 
@@ -65,7 +101,7 @@ Problem is Shown {
 }
 
 // A segment that's listed twice is refused, since its photons would be counted twice.
-pub fn parse(text: Str, min_km: Kilometers) -> List<Segment> {
+pub fn parse(text: Str, min_km: Kilometers, mode: Mode) -> List<Segment> {
   claim if succeeds { result.size > 0 }
   claim if succeeds {
     every i in 0..result.size {
@@ -82,11 +118,12 @@ pub fn parse(text: Str, min_km: Kilometers) -> List<Segment> {
     }
   }
 
-  // Each is judged by the minimum altitude that was given.
+  // Each is judged by the minimum altitude that was given, and read in the mode that was.
   claim before exclusion(_, minimum) { identical(minimum, min_km) }
+  claim before read_measurements(_, its_mode) { its_mode == mode }
 
   var segments = List<Segment>(), lines = Map<(Text, Text), Int>()
-  for (line, typed) in read_rows(text, min_km) {
+  for (line, typed) in read_rows(text, min_km, mode) {
     invariant every earlier in segments { lines.has((earlier.target, earlier.name)) }
 
     // allow(slow-guard): names are short
@@ -103,7 +140,7 @@ pub fn parse(text: Str, min_km: Kilometers) -> List<Segment> {
 }
 
 // Returns each row's segment, with its names as they were typed, and the number of its line.
-fn read_rows(text: Str, min_km: Kilometers) -> List<(Int, Segment)> {
+fn read_rows(text: Str, min_km: Kilometers, mode: Mode) -> List<(Int, Segment)> {
   claim if succeeds { result.size == read_segment.calls.size }
   claim if succeeds {
     every at, call in read_segment.calls { identical(call.result, result[at].1) }
@@ -120,8 +157,14 @@ fn read_rows(text: Str, min_km: Kilometers) -> List<(Int, Segment)> {
   for line in text.split_inclusive('\n') {
     match reader.add_line(line) {
       :row => {
-        if rows.is_empty() { check_columns(reader) }
-        rows.push((reader.line, read_segment(reader, min_km)))
+        if rows.is_empty() {
+          match mode {
+            :staring => check_columns<StaringColumns>(reader)
+            :nodding => check_columns<NoddingColumns>(reader)
+          }
+        }
+
+        rows.push((reader.line, read_segment(reader, min_km, mode)))
       }
       :need_input => {}
       :invalid(kind) => fail csv.ParseError { line: reader.error_line(), kind }
@@ -132,7 +175,7 @@ fn read_rows(text: Str, min_km: Kilometers) -> List<(Int, Segment)> {
   rows
 }
 
-fn read_segment(reader: csv.LineReader, min_km: Kilometers) -> Segment {
+fn read_segment(reader: csv.LineReader, min_km: Kilometers, mode: Mode) -> Segment {
   // The rule is asked about this row's own health and altitude.
   claim before exclusion(conditions, _) {
     last csv.LineReader.decode<Entry> returned entry and match conditions {
@@ -144,15 +187,17 @@ fn read_segment(reader: csv.LineReader, min_km: Kilometers) -> Segment {
 
   // What a left-out segment measured isn't even parsed, so it can't refuse the file.
   claim before csv.LineReader.decode<Measurements>(_, _) { last exclusion returned none }
+  claim before csv.LineReader.decode<Aim>(_, _) { last exclusion returned none }
+  claim before csv.LineReader.decode<Dwell>(_, _) { last exclusion returned none }
+  claim before csv.LineReader.decode<Light>(_, _) { last exclusion returned none }
   claim if exclusion returned some(_) { succeeds }
 
   // Only the rule leaves a segment out, and any other has the measurements that were read.
   claim if succeeds {
     last exclusion returned verdict and match result.status {
       :left_out(why) => verdict == why
-      :usable(measured) => verdict is none
-        and last csv.LineReader.decode<Measurements> returned decoded
-        and identical(measured, decoded)
+      :usable(measured) =>
+        verdict is none and last read_measurements returned decoded and identical(measured, decoded)
     }
   }
 
@@ -163,11 +208,40 @@ fn read_segment(reader: csv.LineReader, min_km: Kilometers) -> Segment {
   }
 
   status: Status = match exclusion(conditions, min_km) {
-    none => :usable(reader.decode<Measurements>(trimmed))
+    none => :usable(read_measurements(reader, mode))
     some(why) => :left_out(why)
   }
 
   Segment { target: entry.target, name: entry.segment, status }
+}
+
+fn read_measurements(reader: csv.LineReader, mode: Mode) -> Reading {
+  claim if succeeds { (result is :staring(_)) == (mode == :staring) }
+  claim if succeeds {
+    match result {
+      :staring(measured) =>
+        last csv.LineReader.decode<Measurements> returned decoded and identical(measured, decoded)
+      :on(dwell, transmission) => is_dwell_read(:on, dwell)
+        and last csv.LineReader.decode<Light> returned light
+        and identical(transmission, light.transmission)
+      :off(dwell) => is_dwell_read(:off, dwell) and csv.LineReader.decode<Light> never called
+    }
+  }
+
+  if mode == :staring { return :staring(reader.decode<Measurements>(trimmed)) }
+  aim = reader.decode<Aim>(trimmed)
+  dwell = reader.decode<Dwell>(trimmed)
+  match aim.pointing {
+    :on => :on(dwell, reader.decode<Light>(trimmed).transmission)
+    :off => :off(dwell)
+  }
+}
+
+spec fn is_dwell_read(pointing: Pointing, dwell: Dwell) -> Bool {
+  last csv.LineReader.decode<Aim> returned aim
+    and aim.pointing == pointing
+    and last csv.LineReader.decode<Dwell> returned decoded
+    and identical(decoded, dwell)
 }
 
 spec fn is_altitude_read(km: Kilometers) -> Bool {
@@ -189,7 +263,7 @@ fn exclusion(conditions: Conditions, min_km: Kilometers) -> Exclusion? {
   }
 }
 
-fn check_columns(reader: csv.LineReader) {
+fn check_columns<Columns: csv.Csv + Owned>(reader: csv.LineReader) {
   for column in csv.column_names<Columns>() {
     if reader.names.count(heading => heading.trim() == column) > 1 {
       fail Problem.repeated_column(column)

@@ -1,9 +1,9 @@
 const header = "target,segment,altitude_km,health,seconds,counts,background,transmission\n"
 
-fn segments_in(text: Str) -> List<Segment> { parse(text, 35.0) }
+fn segments_in(text: Str) -> List<Segment> { parse(text, 35.0, :staring) }
 
-fn refusal(text: Str) -> Text {
-  _ = segments_in(text) catch e { return "{e}" }
+fn refusal(text: Str, mode: Mode = :staring) -> Text {
+  _ = parse(text, 35.0, mode) catch e { return "{e}" }
   "accepted"
 }
 
@@ -14,12 +14,12 @@ test "columns are found by name, and other columns and stray spaces are ignored"
     Segment {
       target: "Cyg X-1",
       name: "s1",
-      status: :usable(Measurements {
+      status: :usable(:staring(Measurements {
         seconds: 1200.0,
         counts: 7,
         background: 4.0,
         transmission: 0.75,
-      }),
+      })),
     },
   ]
 }
@@ -211,4 +211,56 @@ test "spaces around a quoted cell are ignored too" {
   expect segments_in(quoted.join("\n")) == segments_in(header + sample_row)
   expect segments_in("{header}A,{before}\"dawn, east\"{after},38,good,600,7,4,0.8")[0].name
     == "dawn, east"
+}
+
+const nodding_header = "target,segment,pointing,altitude_km,health,seconds,counts,transmission\n"
+
+fn nodding_statuses(text: Str) -> List<Status> {
+  parse(text, 35.0, :nodding).map(segment => segment.status)
+}
+
+test "a nodding flight needs no transmission off source, and no pointing where it's left out" {
+  cell = each("", "0.5", "80", "n/a", "slew", "on")
+  rows = "A,a, on ,38,good,600,7,0.8\nA,b,off,37,good,900,4,{cell}\n"
+    + "A,c,{cell},34,good,,,\nA,d,{cell},,bad,,,\nA,e,off,38,bad,900,4,"
+  expect nodding_statuses(nodding_header + rows) == [
+    :usable(:on(Dwell { altitude_km: 38.0, seconds: 600.0, counts: 7 }, 0.8)),
+    :usable(:off(Dwell { altitude_km: 37.0, seconds: 900.0, counts: 4 })),
+    :left_out(:too_low),
+    :left_out(:unhealthy),
+    :left_out(:unhealthy),
+  ]
+}
+
+test "any other invalid cell refuses a nodding flight" {
+  (row, column) = each(
+    ("A,a,slew,38,good,600,7,0.8", "pointing"),
+    ("A,a,,38,good,600,7,0.8", "pointing"),
+    ("A,a,on,38,good,600,7,", "transmission"),
+    ("A,a,on,38,good,600,7,80", "transmission"),
+    ("A,a,on,38,good,600,7.5,0.8", "counts"),
+    ("A,a,off,38,good,600,-1,", "counts"),
+    ("A,a,off,38,good,0,7,", "seconds"),
+    ("A,a,off,,good,600,7,", "altitude_km"),
+  )
+
+  message = refusal(nodding_header + row, :nodding)
+  expect message.starts_with("{column}: ") and message.ends_with(", on line 2")
+}
+
+test "a nodding flight needs each of its columns once, even if every segment is left out" {
+  for column in nodding_header.trim().split(',') {
+    expect refusal(nodding_header.replace(column, "x") + "A,a,,,bad,,,", :nodding)
+      .starts_with("{column}: there's no column with this name")
+    expect refusal("{nodding_header.trim()},{column}\nA,a,,,bad,,,,", :nodding)
+      == "two columns are named {column}"
+  }
+}
+
+test "each mode takes the other's column as an extra one" {
+  row = "A,a,on,38,good,600,7,0.8"
+  expect nodding_statuses("{nodding_header.trim()},background,background\n{row},unknown,-1")
+    == nodding_statuses(nodding_header + row)
+  expect segments_in("{header.trim()},pointing,pointing\n{sample_row},off,north")
+    == segments_in(header + sample_row)
 }

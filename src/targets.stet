@@ -2,13 +2,15 @@
 import math
 import ./acceptance { Background }
 import ./poisson { Count, max_photons }
-import ./segments { Exclusion, Measurements, Segment }
+import ./segments { Exclusion, Measurements, Reading, Segment }
 import ./strengths { Expected }
 
-pub data Used { name: Text, measured: Measurements }
+pub data Used { name: Text, measured: Reading }
 pub data LeftOut { name: Text, why: Exclusion }
 
 pub data Target { name: Text, usable: List<Used>, excluded: List<LeftOut> }
+
+pub fn Used.has_light(self) -> Bool { @measured.transmission() is some(share) and share > 0.0 }
 
 spec fn used(segment: Segment) -> Used? {
   :usable(measured) = segment.status else return none
@@ -73,9 +75,14 @@ pub data Totals {
 
 pub data TooManyPhotons {}
 
+fn Target.stares(self) -> List<Measurements> {
+  @usable.filter_map(segment => if segment.measured is :staring(stare) { stare } else { none })
+}
+
+// This is for a staring telescope.
 pub fn Target.totals(self) -> Totals {
-  spec all_counts = @usable.sum(segment => segment.measured.counts)
-  spec all_background = math.exact_sum(@usable.map(segment => segment.measured.background))
+  spec all_counts = @stares().sum(stare => stare.counts)
+  spec all_background = math.exact_sum(@stares().map(stare => stare.background))
   claim succeeds == (all_counts <= 1_000_000 and 0.0 <= all_background <= 1e6)
   claim if succeeds { result.counts == all_counts }
   claim if succeeds {
@@ -85,22 +92,20 @@ pub fn Target.totals(self) -> Totals {
   claim if succeeds {
     identical(
       result.clear_seconds,
-      math.exact_sum(
-        @usable.map(segment => segment.measured.transmission * segment.measured.seconds)
-      ),
+      math.exact_sum(@stares().map(stare => stare.transmission * stare.seconds)),
     )
   }
 
+  stares = @stares()
   var counts: Count = 0
-  for segment in @usable {
-    if segment.measured.counts > max_photons - counts { fail TooManyPhotons {} }
-    counts += segment.measured.counts
+  for stare in stares {
+    if stare.counts > max_photons - counts { fail TooManyPhotons {} }
+    counts += stare.counts
   }
 
   // Exact sums don't depend on the order of the segments.
-  background = Expected.of(math.exact_sum(@usable.map(segment => segment.measured.background)))
+  background = Expected.of(math.exact_sum(stares.map(stare => stare.background)))
     else fail TooManyPhotons {}
-  clear_seconds =
-    math.exact_sum(@usable.map(segment => segment.measured.seconds * segment.measured.transmission))
+  clear_seconds = math.exact_sum(stares.map(stare => stare.seconds * stare.transmission))
   Totals { counts, background: :known(background), clear_seconds }
 }

@@ -1,7 +1,9 @@
 const sample = Measurements { seconds: 100.0, counts: 3, background: 1.5, transmission: 0.5 }
 const dropout = Segment { target: "A", name: "s", status: :left_out(:unhealthy) }
 
-fn usable(measured: Measurements) -> Segment { Segment { ..dropout, status: :usable(measured) } }
+fn usable(measured: Measurements) -> Segment {
+  Segment { ..dropout, status: :usable(:staring(measured)) }
+}
 
 fn totals_of(segments: [Segment]) -> Totals { sort_into_targets(segments)[0].totals() }
 
@@ -47,7 +49,7 @@ fn segment_of(target: Str, exclusion: Exclusion?, measured: Measurements) -> Seg
   Segment {
     target,
     name: "s",
-    status: if exclusion is some(why) { :left_out(why) } else { :usable(measured) },
+    status: if exclusion is some(why) { :left_out(why) } else { :usable(:staring(measured)) },
   }
 }
 
