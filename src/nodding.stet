@@ -1,0 +1,111 @@
+// Adds up a nodding telescope's segments on a target and off it, which measures its background.
+import math
+import ./exact { Exact }
+import ./poisson { Count, OffSource, max_photons }
+import ./segments { Dwell }
+import ./targets { Target, Totals }
+
+// This bounds the photons counted on source, and those expected there from background.
+const max_on_source = 10_000
+
+pub table Excess | reason: Str {
+  on_source      | "its counts on source add up to over 10,000 photons"
+  off_source     | "its counts off source add up to over a million photons"
+  background     | "over 10,000 photons are expected from its background"
+}
+
+pub table Shortfall | reason: Str {
+  no_time_on        | "no time on source"
+  too_little_off    | "too little time off source"
+}
+
+fn on_source(target: Target) -> List<Dwell> {
+  target.usable.filter_map(used => if used.measured is :on(dwell, _) { dwell } else { none })
+}
+
+fn off_source(target: Target) -> List<Dwell> {
+  target.usable.filter_map(used => if used.measured is :off(dwell) { dwell } else { none })
+}
+
+// What the usable segments with one pointing add up to.
+pub data Side { counts: Count, seconds: Exact }
+
+// Returns none if they have too many counts.
+fn add_up(dwells: [Dwell], max_counts: Count) -> Side? {
+  claim (result is none) == (dwells.sum(dwell => dwell.counts) > max_counts)
+  claim if result is some(side) { side.counts == dwells.sum(dwell => dwell.counts) }
+
+  var counts: Count = 0
+  for dwell in dwells {
+    if dwell.counts > max_counts - counts { return none }
+    counts += dwell.counts
+  }
+
+  Side { counts, seconds: total_seconds(dwells) }
+}
+
+fn total_seconds(dwells: [Dwell]) -> Exact { exact.sum(dwells.map(dwell => Exact(dwell.seconds))) }
+
+pub type Nods { pub readonly on: Side, pub readonly off: Side, clear_seconds: F64 }
+
+pub fn Nods.new(target: Target) -> Nods {
+  spec counted_on =
+    target.usable.sum(used => if used.measured is :on(dwell, _) { dwell.counts } else { 0 })
+  spec counted_off =
+    target.usable.sum(used => if used.measured is :off(dwell) { dwell.counts } else { 0 })
+  claim succeeds == (counted_on <= 10_000 and counted_off <= 1_000_000)
+  claim if succeeds {
+    result.on.counts == counted_on and result.off.counts == counted_off
+  }
+
+  claim if succeeds {
+    identical(result.clear_seconds, math.exact_sum(target.usable.filter_map(used => {
+      if used.measured is :on(dwell, transmission) { dwell.seconds * transmission } else { none }
+    })))
+  }
+
+  on = add_up(on_source(target), max_on_source) else fail Excess.on_source
+  off = add_up(off_source(target), max_photons) else fail Excess.off_source
+  var light = List<F64>()
+  for used in target.usable {
+    if used.measured is :on(dwell, transmission) { light.push(dwell.seconds * transmission) }
+  }
+
+  Nods { on, off, clear_seconds: math.exact_sum(light) }
+}
+
+pub fn Nods.shortfall(self) -> Shortfall? {
+  if not @on.seconds.is_over(Exact(0.0)) { return :no_time_on }
+  if @on.seconds.is_over(@off.seconds.times(Exact(10.0))) { return :too_little_off }
+  none
+}
+
+pub fn Nods.totals(self) -> Totals {
+  require @shortfall() is none
+
+  // What was seen off source only reaches the background, and never the signal or the exposure.
+  claim if succeeds {
+    result.counts == @on.counts
+      and identical(result.clear_seconds, @clear_seconds)
+      and result.background is :measured(off)
+      and off.counts == @off.counts
+  }
+
+  // The count on source plays no part in the background.
+  claim if succeeds {
+    measure(@off, @on.seconds) returns off and identical(result.background, :measured(off))
+  }
+
+  background = measure(@off, @on.seconds)
+  Totals { counts: @on.counts, background: :measured(background), clear_seconds: @clear_seconds }
+}
+
+fn measure(off: Side, seconds_on: Exact) -> OffSource {
+  photon_seconds = Exact(F64(off.counts)).times(seconds_on)
+  if photon_seconds.is_over(Exact(F64(max_on_source)).times(off.seconds)) { fail Excess.background }
+  OffSource {
+    counts: off.counts,
+    ratio: seconds_on.divide_to_float(off.seconds),
+    expected: photon_seconds.divide_to_float(off.seconds),
+  }
+}
