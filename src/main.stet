@@ -1,4 +1,4 @@
-// faint --area CM2 --min-altitude KM [--confidence P] [FILE]
+// faint --area CM2 --min-altitude KM [--confidence P] [--measure-background] [FILE]
 //
 // Reads a flight's observing segments, and prints each target's brightness limits.
 import cli
@@ -12,12 +12,14 @@ type Area = F64 where 0.0 < it <= F64.max_value(), "has to be above 0"
 
 // Prints Feldman-Cousins brightness limits for each target of a balloon flight. FILE, or else
 // standard input, is CSV with the columns target, segment, altitude_km, health (good or bad),
-// seconds, counts, background and transmission.
+// seconds, counts, background and transmission. With --measure-background, it has pointing (on or
+// off) in place of background.
 data Options {
   file: cli.File?,
   area: Area,                // the telescope's effective area, in cm²
   min_altitude: Kilometers,  // leave out segments below this altitude
   confidence: Confidence?,   // the confidence level (0.9 by default)
+  measure_background: Bool,  // take the background from the segments that point off source
 }
 
 Options is cli.Cli {
@@ -31,12 +33,16 @@ type Failure = bad_data(Text) | read_failed(Text) | write_failed(Text)
 
 fn run(options: Options) {
   // The report is for the segments that were read, and the options that were given.
-  claim before segments.parse(_, min_km, _) { identical(min_km, options.min_altitude) }
+  claim before segments.parse(_, min_km, mode) {
+    identical(min_km, options.min_altitude) and (mode == :nodding) == options.measure_background
+  }
+
   claim before report.write(given, method) {
     last segments.parse returned parsed and identical(given, parsed) and identical(method, Method {
       min_altitude_km: options.min_altitude,
       area_cm2: options.area,
       confidence: options.confidence else 0.9,
+      mode: if options.measure_background { :nodding } else { :staring },
     })
   }
 
@@ -55,9 +61,10 @@ fn run(options: Options) {
     min_altitude_km: options.min_altitude,
     area_cm2: options.area,
     confidence: options.confidence else 0.9,
+    mode: if options.measure_background { :nodding } else { :staring },
   }
 
-  output = report.write(segments.parse(text, method.min_altitude_km, :staring), method) catch e {
+  output = report.write(segments.parse(text, method.min_altitude_km, method.mode), method) catch e {
     fail Failure.bad_data("{e}")
   }
 

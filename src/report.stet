@@ -2,14 +2,16 @@
 import printf
 import unicode
 import ./acceptance { Confidence }
+import ./exact { Exact }
 import ./libm { Libm }
 import ./limits { Limits, Sensitivity }
-import ./segments { Kilometers, Segment }
+import ./nodding { Nods }
+import ./segments { Kilometers, Mode, Segment }
 import ./strengths { Photons, Signal }
 import ./targets { Target, Totals }
 
 // Everything that the user chooses. None of it comes from the counts.
-pub data Method { min_altitude_km: Kilometers, area_cm2: F64, confidence: Confidence }
+pub data Method { min_altitude_km: Kilometers, area_cm2: F64, confidence: Confidence, mode: Mode }
 
 pub data OutOfRange { target: Text, reason: Text }
 
@@ -40,6 +42,7 @@ fn write_targets(sorted: [Target], method: Method) -> Text uses Libm {
     rows = target_rows(target, method) catch e {
       reason = match e {
         targets.TooManyPhotons(_) => "its counts or its background add up to over a million photons"
+        nodding.Excess(excess) => excess.reason
         limits.ExposureOutOfRange(_) => "its exposure isn't between 1e-40 and 1e40 cm² s"
       }
 
@@ -58,6 +61,10 @@ fn heading(method: Method) -> Text {
   "Feldman-Cousins limits at {percent}% confidence, for an area of {method.area_cm2} cm²\n"
     + "Segments are used if health is good and altitude is {method.min_altitude_km} km or more\n"
     + "Sensitivity is the mean upper limit that background alone would give\n"
+    + match method.mode {
+      :staring => ""
+      :nodding => "Background is measured off source, and the limits allow for its uncertainty\n"
+    }
 }
 
 type Row = (Text, Text)
@@ -65,20 +72,21 @@ type Row = (Text, Text)
 fn target_rows(target: Target, method: Method) -> List<Row> {
   // Limits are found from this target's totals, and with the user's area and confidence.
   claim before Limits.find(totals, area_cm2, confidence) {
-    target.totals() returns own
-      and identical(totals, own)
+    is_total_of(totals, target, method.mode)
       and identical(area_cm2, method.area_cm2)
       and confidence == method.confidence
   }
 
-  // A target only goes without a limit if no light came through in any usable segment.
-  claim if succeeds and target.usable.any(segment => segment.has_light()) {
+  // A target with enough time only goes without a limit if no usable segment let light through.
+  claim if succeeds
+      and has_enough_time(target, method.mode)
+      and target.usable.any(segment => segment.has_light()) {
     Limits.find returned some(_)
   }
 
-  // Every target with a usable segment is tried, and its block ends with the limits that are found,
-  // and then their cautions.
-  claim if succeeds and target.usable.size > 0 { Limits.find returned _ }
+  // Every target with enough time is tried, and its block ends with the limits that are found, and
+  // then their cautions.
+  claim if succeeds and has_enough_time(target, method.mode) { Limits.find returned _ }
   claim if succeeds {
     every Limits.find returned outcome {
       if outcome is some(found) {
@@ -99,8 +107,21 @@ fn target_rows(target: Target, method: Method) -> List<Row> {
 
   if used == 0 { return rows + [("no limit", "no segment is usable")] }
 
-  totals = target.totals()
-  rows.push(("photons", photons_text(totals)))
+  totals = match method.mode {
+    :staring => {
+      stared = target.totals()
+      rows.push(("photons", photons_text(stared)))
+      stared
+    }
+    :nodding => {
+      nods = Nods.new(target)
+      rows.push(("time", time_text(nods)))
+      if nods.shortfall() is some(why) { return rows + [("no limit", why.reason)] }
+      rows.push(("photons", nodding_photons_text(nods)))
+      nods.totals()
+    }
+  }
+
   found = Limits.find(totals, method.area_cm2, method.confidence) else {
     // A tiny live time and transmission can multiply to 0 too.
     if target.usable.any(segment => segment.has_light()) { fail limits.ExposureOutOfRange {} }
@@ -112,6 +133,21 @@ fn target_rows(target: Target, method: Method) -> List<Row> {
     + limit_rows(found)
     + [("sensitivity", sensitivity_text(found.sensitivity))]
     + caution_rows(target, found)
+}
+
+spec fn is_total_of(totals: Totals, target: Target, mode: Mode) -> Bool {
+  match mode {
+    :staring => target.totals() returns own and identical(totals, own)
+    :nodding => Nods.new(target) returns nods
+      and nods.shortfall() is none
+      and nods.totals() returns own
+      and identical(totals, own)
+  }
+}
+
+spec fn has_enough_time(target: Target, mode: Mode) -> Bool {
+  target.usable.size > 0
+    and (mode == :staring or (Nods.new(target) returns nods and nods.shortfall() is none))
 }
 
 fn caution_rows(target: Target, found: Limits) -> List<Row> {
@@ -140,6 +176,18 @@ fn is_under_half(upper: Signal, expected: Sensitivity) -> Bool {
 fn photons_text(totals: Totals) -> Text {
   background = totals.background.expected().to_fixed(9).without_trailing_zeros()
   "{totals.counts} counted, {background} expected from background"
+}
+
+fn time_text(nods: Nods) -> Text {
+  "{seconds_text(nods.on.seconds)} on source, {seconds_text(nods.off.seconds)} off"
+}
+
+fn seconds_text(seconds: Exact) -> Text { "{seconds.rounded(3).text().without_trailing_zeros()} s" }
+
+fn nodding_photons_text(nods: Nods) -> Text {
+  (on, off) = (nods.on, nods.off)
+  background = Exact(F64(off.counts)).times(on.seconds).divide_to_places(off.seconds, 2)
+  "{on.counts} counted on source, {off.counts} off, {background} expected from background"
 }
 
 fn limit_rows(found: Limits) -> List<Row> {
