@@ -641,3 +641,43 @@ test "a target with no photons row can't expect too many" with scenarios {
       .ends_with("1000 s on source, 0.124 s off\n  no limit  too little time off source\n")
   })
 }
+
+test "a nodding target can get every caution, but none for an opaque off segment" with scenarios {
+  rows = """
+    Vela,a,on,39,good,1500.25,0,0.7
+    Vela,horizon,on,37,good,500,0,0
+    Vela,b,off,37.4,good,4000.5,12,0
+    """
+
+  with_tool(() => {
+    expect nodding_blocks_for(rows) == """
+      Vela
+        segments     3 of 3 used
+        time         2000.25 s on source, 4000.5 s off
+        photons      0 counted on source, 12 off, 6.00 expected from background
+        signal       at most 0.940 photons
+        brightness   at most 1.791e-5 photons/cm²/s
+        sensitivity  1.247e-4 photons/cm²/s (6.55 photons)
+        caution      horizon is used, but lets no light through
+        caution      the limit is under half the sensitivity, so quote both
+        caution      mean altitude is 38.5 km on source, but 37.4 km off
+
+      """
+  })
+}
+
+test "mean altitudes are weighted by usable seconds, and compared as printed" with scenarios {
+  (on_km, off_km, caution): (Str, Str, Str?) = each(
+    ("38.04", "36.95", none),
+    ("36.95", "38.04", none),
+    ("38.05", "37.04", "38.1 km on source, but 37.0 km off"),
+    ("36.94", "37.95", "36.9 km on source, but 38.0 km off"),
+  )
+
+  rows = "A,a,on,{on_km},good,100,0,0.8\nA,b,off,{off_km},good,9000,0,\n"
+    + "A,brief,off,45,good,1,0,\nA,low,on,20,good,9000,0,0.8"
+  with_tool(() => {
+    expect nodding_blocks_for(rows).trim_end().cut_text("caution      mean altitude is ").1
+      == caution
+  })
+}

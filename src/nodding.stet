@@ -109,3 +109,25 @@ fn measure(off: Side, seconds_on: Exact) -> OffSource {
     expected: photon_seconds.divide_to_float(off.seconds),
   }
 }
+
+pub data Altitudes { on_km: Exact, off_km: Exact }
+
+// Returns none unless the target has usable segments both on and off source.
+pub fn mean_altitudes(target: Target) -> Altitudes? {
+  Altitudes {
+    on_km: try mean_altitude(on_source(target)),
+    off_km: try mean_altitude(off_source(target)),
+  }
+}
+
+// This is rounded as it's printed, so that the caution agrees with the numbers in it.
+fn mean_altitude(dwells: [Dwell]) -> Exact? {
+  if dwells.is_empty() { return none }
+  km_seconds = exact.sum(dwells.map(dwell => Exact(dwell.altitude_km).times(Exact(dwell.seconds))))
+  km_seconds.divide_to_places(total_seconds(dwells), 1)
+}
+
+pub fn Altitudes.are_far_apart(self) -> Bool {
+  allowed_km = Exact(1.0)
+  @on_km.is_over(@off_km.plus(allowed_km)) or @off_km.is_over(@on_km.plus(allowed_km))
+}

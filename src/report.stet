@@ -163,6 +163,11 @@ fn caution_rows(target: Target, found: Limits) -> List<Row> {
     rows.push(("caution", "the limit is under half the sensitivity, so quote both"))
   }
 
+  // Background changes with altitude, and the method takes it to be the same on and off source.
+  if nodding.mean_altitudes(target) is some(mean) and mean.are_far_apart() {
+    rows.push(("caution", "mean altitude is {mean.on_km} km on source, but {mean.off_km} km off"))
+  }
+
   rows
 }
 
