@@ -58,3 +58,16 @@ expect_exit 0 "$PROGRAM" --area 1 --min-altitude 35 patchy.csv
 expect_text out '125000 of 250000 used'
 expect_text out 'at most 8.535 photons'
 [ "$(grep -c '^  caution ' out)" = 124999 ] || { echo "expected 124999 cautions"; exit 1; }
+
+# The same length, nodding on and off the source.
+awk 'BEGIN {
+  print "target,segment,pointing,altitude_km,health,seconds,counts,transmission"
+  for (i = 0; i < 125000; i++) {
+    print "A,on" i ",on,38.45,good,10.1," (i < 7) ",0.8"
+    print "A,off" i ",off,37.4,good,10.1," (i < 4) ","
+  }
+}' > nodding.csv
+expect_exit 0 "$PROGRAM" --area 1 --min-altitude 35 --measure-background nodding.csv
+expect_text out '1262500 s on source, 1262500 s off'
+expect_text out 'at most 8.985 photons'
+expect_text out 'mean altitude is 38.5 km on source, but 37.4 km off'
