@@ -13,6 +13,11 @@ spec fn Row.is_right(self, background: Background, confidence: Confidence) -> Bo
   @ranking.is_for(@signal, background) and @accepted == @ranking.accepted_counts(confidence)
 }
 
+spec fn Row.holds(self, confidence: Confidence) -> Bool {
+  range_list(@accepted.first, @accepted.end).sum(count => @ranking.chances.probability(count))
+    >= confidence
+}
+
 spec data Steps { count: Int }
 
 // The part of a belt that decides the intervals of some counts. It has every tested strength that
@@ -40,11 +45,7 @@ pub type Belt {
   claim every row in @rows { row.is_right(@background, @confidence) }
 
   // At every strength, the accepted counts hold at least the requested probability.
-  claim every row in @rows {
-    range_list(row.accepted.first, row.accepted.end)
-        .sum(count => row.ranking.chances.probability(count))
-      >= @confidence
-  }
+  claim every row in @rows { row.holds(@confidence) }
   claim every i in 0..@rows.size {
     every j in i + 1..@rows.size { @rows[i].signal < @rows[j].signal }
   }
@@ -73,6 +74,7 @@ pub fn Belt.new(background: Background, confidence: Confidence, counts: Counts) 
     invariant identical(ranker.background(), background)
     invariant identical(hypothesis.background, expected)
     invariant every row in rows { row.is_right(background, confidence) }
+    invariant every row in rows { row.holds(confidence) }
     invariant hypothesis.signal.units == tested_strength(expected, skipped + rows.size)
     invariant every at, row in rows { row.signal.units == tested_strength(expected, skipped + at) }
 

@@ -20,10 +20,17 @@ pub table Shortfall | reason: Str {
 }
 
 fn on_source(target: Target) -> List<Dwell> {
+  // No off-source photon counts as signal, and none on source is lost.
+  claim result.sum(dwell => dwell.counts)
+    == target.usable.sum(used => if used.measured is :on(dwell, _) { dwell.counts } else { 0 })
+
   target.usable.filter_map(used => if used.measured is :on(dwell, _) { dwell } else { none })
 }
 
 fn off_source(target: Target) -> List<Dwell> {
+  claim result.sum(dwell => dwell.counts)
+    == target.usable.sum(used => if used.measured is :off(dwell) { dwell.counts } else { 0 })
+
   target.usable.filter_map(used => if used.measured is :off(dwell) { dwell } else { none })
 }
 
@@ -49,15 +56,17 @@ fn total_seconds(dwells: [Dwell]) -> Exact { exact.sum(dwells.map(dwell => Exact
 pub type Nods { pub readonly on: Side, pub readonly off: Side, clear_seconds: F64 }
 
 pub fn Nods.new(target: Target) -> Nods {
-  spec counted_on =
-    target.usable.sum(used => if used.measured is :on(dwell, _) { dwell.counts } else { 0 })
-  spec counted_off =
-    target.usable.sum(used => if used.measured is :off(dwell) { dwell.counts } else { 0 })
+  spec counted_on = on_source(target).sum(dwell => dwell.counts)
+  spec counted_off = off_source(target).sum(dwell => dwell.counts)
   claim succeeds == (counted_on <= 10_000 and counted_off <= 1_000_000)
   claim if succeeds {
     result.on.counts == counted_on and result.off.counts == counted_off
   }
 
+  claim if succeeds { result.on.seconds == total_seconds(on_source(target)) }
+  claim if succeeds { result.off.seconds == total_seconds(off_source(target)) }
+
+  // No off-source second counts as exposure.
   claim if succeeds {
     identical(result.clear_seconds, math.exact_sum(target.usable.filter_map(used => {
       if used.measured is :on(dwell, transmission) { dwell.seconds * transmission } else { none }

@@ -92,7 +92,7 @@ pub fn Target.totals(self) -> Totals {
   claim if succeeds {
     identical(
       result.clear_seconds,
-      math.exact_sum(@stares().map(stare => stare.transmission * stare.seconds)),
+      math.exact_sum(@stares().map(stare => stare.seconds * stare.transmission)),
     )
   }
 
