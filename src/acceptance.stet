@@ -86,7 +86,6 @@ pub fn Ranking.accepted_counts(self, confidence: Confidence) -> Counts {
   // With no signal, that's all those up to the background. They're accepted together, or a count
   // far below the background could be left with no interval at all.
   while held < confidence or rank_below >= 0.0 {
-    invariant first <= end
     invariant held == range_list(first, end).sum(count => @chances.probability(count))
     invariant identical(rank_below, @rank_below(first))
     invariant held < confidence

@@ -71,6 +71,7 @@ pub fn Belt.new(background: Background, confidence: Confidence, counts: Counts) 
 
   var rows = List<Row>(), ranker = Ranker.new(background)
   loop {
+    // The rows so far meet the belt's claims, and `hypothesis` is the next tested strength.
     invariant identical(ranker.background(), background)
     invariant identical(hypothesis.background, expected)
     invariant every row in rows { row.is_right(background, confidence) }
