@@ -76,6 +76,10 @@ pub data Totals {
 pub data TooManyPhotons {}
 
 fn Target.stares(self) -> List<Measurements> {
+  claim if @usable.all(segment => segment.measured is :staring(_)) {
+    identical(result.map(stare => Reading.staring(stare)), @usable.map(segment => segment.measured))
+  }
+
   @usable.filter_map(segment => if segment.measured is :staring(stare) { stare } else { none })
 }
 
