@@ -2,7 +2,7 @@
 
 `faint` turns a balloon telescope's handful of photons into a signal interval or an upper limit. It
 adds up each target's usable segments, builds a Feldman-Cousins interval, and reports brightness
-limits and the sensitivity that the flight was expected to have. Poisson probabilities come from the
+limits and the sensitivity that the flight was expected to have. Probabilities come from the
 GNU C library's `lgamma` and `exp`, in a sandboxed process.
 
 ## Running it
@@ -58,15 +58,77 @@ It exits with 1 for bad data, 2 for a wrong option or a file that can't be read,
 lost. A file needn't end with a line break, so one that's cut inside its last number can't be
 noticed: a transmission of 0.75 that's cut to 0.7 is read as 0.7. NOTES.md has the finer rules.
 
+## Measuring the background
+If the telescope nods between the target and blank sky, don't scale the blank-sky count and enter it
+as `background`, which is taken as exact. Give `--measure-background`, and a `pointing` column that
+holds `on` or `off`. For examples/nodding.csv,
+
+    target,segment,pointing,altitude_km,health,seconds,counts,transmission
+    Cyg X-1,ascent,off,31,good,900,11,
+    Cyg X-1,a,on,38.2,good,3600,3,0.78
+    Cyg X-1,b,off,38.3,good,3600,1,
+    Crab,a,on,38.5,good,2000,15,0.8
+    Cyg X-1,slew,,,bad,,,
+    Cyg X-1,c,on,38.4,good,3600,4,0.79
+    Cyg X-1,d,off,38.3,good,3600,3,
+    Crab,b,off,38.1,good,6000,7,0.8
+
+the command
+
+    out/faint --area 50 --min-altitude 35 --measure-background examples/nodding.csv
+
+prints
+
+    Feldman-Cousins limits at 90% confidence, for an area of 50 cm²
+    Segments are used if health is good and altitude is 35 km or more
+    Sensitivity is the mean upper limit that background alone would give
+    Background is measured off source, and the limits allow for its uncertainty
+
+    Cyg X-1
+      segments     4 of 6 used
+      left out     ascent (too low)
+      left out     slew (bad instrument health)
+      time         7200 s on source, 7200 s off
+      photons      7 counted on source, 4 off, 4.00 expected from background
+      signal       at most 8.985 photons
+      brightness   at most 3.180e-5 photons/cm²/s
+      sensitivity  2.283e-5 photons/cm²/s (6.45 photons)
+
+    Crab
+      segments     2 of 2 used
+      time         2000 s on source, 6000 s off
+      photons      15 counted on source, 7 off, 2.33 expected from background
+      signal       6.310 to 20.330 photons
+      brightness   7.887e-5 to 2.542e-4 photons/cm²/s
+      sensitivity  5.534e-5 photons/cm²/s (4.43 photons)
+
+Off segments are chosen by altitude and health like any other. They serve only their own target, and
+give no exposure. A `background` column is ignored, and so are an off segment's `transmission` and a
+left-out segment's `pointing`.
+
+A target gets no limit without time on source, or with under a tenth as many seconds off as on. It
+can have up to 10,000 photons on source, a million off, and 10,000 expected from background. A faint
+one with equal times takes about a quarter of a second, and the largest about two minutes.
+
+Whatever its steady background rate, an empty field gets a lower limit above 0 no more often than
+the confidence allows: one flight in ten at 90%. But the method has two limits.
+
+- It assumes the same mean background rate on and off source.
+- Its coverage of a real source is approximate. At 90%, it dips to about 85% for 1.8 photons over a
+  true background of 0.1, with twice as long on source as off.
+
 ## Cautions
 Rows labelled `caution` follow a target's sensitivity where its limit could mislead. They change no
 number and no exit status.
 
 - `NAME is used, but lets no light through`. That segment has a transmission of 0. It's still used,
-  since altitude and health alone decide, but its photons can make a detection.
+  since altitude and health alone decide, but its photons can make a detection. An off segment never
+  gets this one.
 - `the limit is under half the sensitivity, so quote both`. Twice the upper end of the signal is
   less than the sensitivity in photons, both as printed. 0 photons over 3 give "at most 0.955",
   though the flight could be expected to reach only 4.42.
+- `mean altitude is 38.5 km on source, but 37.4 km off`. Background changes with altitude, and these
+  differ by more than 1.0 as printed. Each mean is weighted by the usable segments' seconds.
 
 ## Comparing with the published tables
 Upper limits aren't smoothed over the background. Feldman and Cousins lengthen a few intervals so
@@ -87,26 +149,35 @@ The proofs take the C code's probabilities as they come, and cover runs that don
   target. The report is written from the targets alone, and a run that succeeds prints exactly that
   report. That the CSV reader lets any text through in those cells, and the order of the targets,
   are only tested.
-- **Totals.** A target's count, background and `seconds` × `transmission` are the sums over its
-  usable segments. It has too many photons exactly when one of the first two is over a million. The
-  library's routine for adding floats is only tested.
+- **Totals.** Without `--measure-background`, a target's count, background and `seconds` ×
+  `transmission` are the sums over its usable segments. It has too many photons exactly when one of
+  the first two is over a million. The library's routine for adding floats is only tested.
+- **On and off source.** With a measured background, a target's count and exposure are the sums over
+  its usable on segments alone. Its background is worked out from the off segments' photons and the
+  two times, without the count on source. The file is refused for over 10,000 photons on source or a
+  million off. The arithmetic on times is only tested, and so are the rules that rest on it: their
+  ratio, whether there's enough time, and the bound on the expected background.
 - **The belt,** which is the table of tested strengths and their accepted counts. Its rows are an
   unbroken run of the tested strengths, which depend on the background alone. Each row holds the
   counts accepted at its own strength, with the target's background and the user's confidence. They
   hold at least the requested probability. No probability is above what the C code gave for that
-  count and mean. That they're the best-ranked counts is only tested.
+  count, strength and background. That they're the best-ranked counts is only tested. With a
+  measured background, each count's greatest chance is found once and kept. That it's right,
+  whichever part of the belt is built, is only tested.
 - **No more counts than needed.** A row's counts would fall short without one of their ends. That's
   only tested where the lowest of them ties for first place. It always does at a strength of 0,
   which is the row that decides whether a source is detected.
 - **Where a belt stops.** It starts at 0 or at a strength that Chernoff's bound calls too faint, and
-  ends at one that the bound calls too bright. That the bound is worked out correctly, so that no
-  strength beyond those accepts the count, is only tested.
+  ends at one that the bound calls too bright. With a measured background, Bernstein's bound says
+  what's too faint. That the bounds are worked out correctly, so that no strength beyond those
+  accepts the count, is only tested.
 - **Intervals.** A target's interval is read from such a belt, at its own count. It includes every
   strength there that accepts the count, and each end is one step outside one that does, or is 0.
 - **Brightness.** Each limit times the exposure is its end of the interval, to a part in 10^14. No
   limit is negative, the upper one is above 0, and the lower one isn't above it. A target only goes
-  without a limit if none of its usable segments let any light through. The proofs stop before
-  printing. That each number is printed in its own place, rounded outward, is only tested.
+  without a limit if none of its usable segments let any light through, or if it has too little time
+  on or off source. The proofs stop before printing. That each number is printed in its own place,
+  rounded outward, is only tested.
 - **The sensitivity** is worked out from the target's background and the confidence, without its
   count, and is divided by the same exposure. Its value is only tested.
 
@@ -116,7 +187,7 @@ The program stops with a panic, and prints no limits, if one of these fails.
 - The counts at a strength can reach the requested probability. They're added until they do, so the
   proof above rests on this check.
 - Some strength in the belt accepts the count, and the strengths where the belt is cut off don't.
-- The C code returns as many numbers as were asked for, each from 0 to 1.
+- The C code returns as many numbers as were asked for, and each probability is from 0 to 1.
 - The sensitivity is above 0, and its printed photons read back as a number.
 
 ## What's only tested
@@ -130,5 +201,10 @@ Besides what's named above:
 - Whole reports for small generated flights, against the model, and with other left-out cells.
 - The built program, by test/reference.py, up to 50,000 photons. It checks intervals and brightness
   in 40-digit arithmetic, and the sensitivity against a belt of its own in floats. slow/extremes.sh
-  runs it at a million photons, in about ten minutes, with `PROGRAM` set to the built program.
+  runs it at a million photons, with `PROGRAM` set to the built program.
+- With a measured background, how often an empty field is detected, over a range of true rates, time
+  ratios and confidences. The chances are compared with a slow model up to about 2,000 photons, and
+  the accepted counts, intervals and sensitivity for faint targets. test/nodding.py checks the built
+  program's intervals up to 1,750 photons, and slow/extremes.sh runs it at the bounds. That script
+  takes about a quarter of an hour in all.
 - Reading the options, and which rows and options are refused.

@@ -162,7 +162,8 @@ fn is_too_bright(ranking: Ranking, count: Size, confidence: Confidence) -> Bool 
 
 // By Chernoff's bound, the counts with a likelihood ratio of r or less hold at most r on each side.
 // So if 2r is under 1 - confidence, better counts fill the acceptance region first. Another factor
-// of 2 allows for probabilities being rounded down.
+// of 2 allows for probabilities being rounded down. The bound only needs higher counts to favor
+// stronger signals, which they do over a measured background too.
 fn is_out_of_reach(rank: F64, confidence: Confidence) -> Bool {
   rank < ((1.0 - F64(confidence)) / 4.0).ln()
 }
