@@ -1,7 +1,10 @@
 # Notes
 
 ## Open questions
-None.
+- May two of a target's names each have a segment with the same name, as in `Crab,a` and `Tau X-1,a`
+  with `--alias "Tau X-1=Crab"`? For now that refuses the file as a repeated segment. It may be one
+  observation that was logged under both names, and counting it twice would break rule 2. But so a
+  log that numbers each name's segments from 1 still has to be edited.
 
 ## Rules that must always hold
 1. A segment is accepted by its altitude and instrument health alone, never by its photon count.
@@ -19,6 +22,8 @@ None.
 10. With a measured background, whatever its steady rate, an empty field gets a lower limit above 0
     no more often than the confidence allows.
 11. No off-source photon counts as signal, and no off-source second as exposure.
+12. In a report, aliases never change the block of a target that none of them names.
+13. The order of the aliases never changes a report.
 
 ## Other rules
 - Upper limits aren't smoothed over the background, as a few in the published tables are. At a low
@@ -75,3 +80,10 @@ on over the seconds off:
   it's rounded, and only where there's a `photons` row, which a target with no exposure still has.
 - Only on segments get the caution about no light. The one about altitude comes last, and its means
   include segments that let no light through.
+
+With `--alias OTHER=NAME`:
+- NAME and its other names are one target in every rule, including the bounds and the one against
+  listing a segment twice. Segments' own names are never changed.
+- The same alias given twice is refused, since the two have the same OTHER.
+- Aliases are judged before the input is read. A target with `=` in its name can't be in one.
+- An OTHER that looks like an option has to be joined to it, as in `--alias=-north=Crab`.
