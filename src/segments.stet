@@ -1,11 +1,10 @@
 // Reads a flight's observing segments from CSV, and chooses the usable ones.
 import csv
-import unicode
+import ./names { Name, as_seen }
 
 type Health = good | bad
 type Pointing = on | off
 
-type Name = Text where not as_seen(it).is_empty(), "can't be blank"
 pub type Kilometers = F64 where it.is_finite(), "has to be a number"
 type Count = Int where it >= 0, "has to be a whole number, 0 or more"
 type Amount = F64 where 0.0 <= it <= F64.max_value(), "has to be 0 or more"
@@ -271,11 +270,4 @@ fn check_columns<Columns: csv.Csv + Owned>(reader: csv.LineReader) {
   }
 
   _ = reader.decode<Columns>(trimmed)  // This fails if one is missing.
-}
-
-// Gives a name one spelling, whatever spaces, invisible characters or encoding of its accents it
-// was typed with. Unlike `unicode.name_key`, this keeps its case.
-fn as_seen(typed: Str) -> Text {
-  visible = Text.from_chars(typed.chars.filter(char => not unicode.is_default_ignorable(char)))
-  unicode.words(unicode.nfc(visible)).join(" ")
 }
