@@ -1,10 +1,12 @@
-// faint --area CM2 --min-altitude KM [--confidence P] [--measure-background] [FILE]
+// faint --area CM2 --min-altitude KM [--confidence P] [--measure-background]
+//       [--alias OTHER=NAME]... [FILE]
 //
 // Reads a flight's observing segments, and prints each target's brightness limits.
 import cli
 import io
 import system
 import ./acceptance { Confidence }
+import ./aliases
 import ./report { Method }
 import ./segments { Kilometers }
 
@@ -20,20 +22,22 @@ data Options {
   min_altitude: Kilometers,  // leave out segments below this altitude
   confidence: Confidence?,   // the confidence level (0.9 by default)
   measure_background: Bool,  // take the background from the segments that point off source
+  aliases: List<Text>,       // count target OTHER as part of target NAME
 }
 
 Options is cli.Cli {
   file as "FILE",
   area as "--area CM2",
   min_altitude as "--min-altitude KM",
-  confidence as "--confidence P"
+  confidence as "--confidence P",
+  aliases as "--alias OTHER=NAME"
 }
 
-type Failure = bad_data(Text) | read_failed(Text) | write_failed(Text)
+type Failure = bad_option(Text) | bad_data(Text) | read_failed(Text) | write_failed(Text)
 
 fn run(options: Options) {
   // The report is for the segments that were read, and the options that were given.
-  claim before segments.parse(_, min_km, mode) {
+  claim before segments.parse(_, min_km, mode, _) {
     identical(min_km, options.min_altitude) and (mode == :nodding) == options.measure_background
   }
 
@@ -52,6 +56,10 @@ fn run(options: Options) {
 
   claim if fails :bad_data(_) { io.with_stdout never called }
 
+  known_as = aliases.parse(options.aliases) catch e {
+    fail Failure.bad_option("--alias: {e} (see --help)")
+  }
+
   input = io.reader_or_stdin(options.file?.path()).read_all() catch e {
     fail Failure.read_failed("{e}")
   }
@@ -64,7 +72,10 @@ fn run(options: Options) {
     mode: if options.measure_background { :nodding } else { :staring },
   }
 
-  output = report.write(segments.parse(text, method.min_altitude_km, method.mode), method) catch e {
+  output = report.write(
+    segments.parse(text, method.min_altitude_km, method.mode, known_as),
+    method,
+  ) catch e {
     fail Failure.bad_data("{e}")
   }
 
@@ -81,6 +92,7 @@ fn main() -> u8 {
   options = cli.read<Options>("faint") catch e { return cli.report(e) }
   run(options) catch failure {
     return match failure {
+      :bad_option(message) => report_error(2, message)
       :bad_data(message) => report_error(1, message)
       :read_failed(message) => report_error(2, message)
       :write_failed(message) => report_error(3, message)

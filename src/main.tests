@@ -1,5 +1,6 @@
 // These tests run the real main, and the real C code, on a simulated machine.
 import csv
+import shlex
 import server/scenarios { CommandResult, run_command, start_command }
 import ./model
 
@@ -679,5 +680,109 @@ test "mean altitudes are weighted by usable seconds, and compared as printed" wi
   with_tool(() => {
     expect nodding_blocks_for(rows).trim_end().cut_text("caution      mean altitude is ").1
       == caution
+  })
+}
+
+fn alias_options(given: [Text]) -> Text {
+  given.map(alias => shlex.join(["--alias", alias])).join(" ")
+}
+
+fn run_aliased(given: [Text], rows: Str) -> CommandResult {
+  run_command("{method} {alias_options(given)}", input: header + rows)
+}
+
+fn run_aliased_nodding(given: [Text], rows: Str) -> CommandResult {
+  run_command("{method} --measure-background {alias_options(given)}", input: nodding_header + rows)
+}
+
+test "a source with two names gets one block, where the first of them appears" with scenarios {
+  rows = """
+    Tau X-1,night-1,38,good,2000,4,2,0.8
+    Cyg X-1,a,38.2,good,3600,7,4,0.78
+    Crab,night-2,38.5,good,2000,5,2,0.8
+    """
+
+  with_tool(() => {
+    expect blocks_in(run_aliased(["Tau X-1=Crab"], rows)) == """
+      Crab
+        segments     2 of 2 used
+        photons      9 counted, 4 expected from background
+        signal       1.330 to 11.300 photons
+        brightness   8.312e-6 to 7.063e-5 photons/cm²/s
+        sensitivity  3.013e-5 photons/cm²/s (4.82 photons)
+
+      Cyg X-1
+        segments     1 of 1 used
+        photons      7 counted, 4 expected from background
+        signal       at most 8.535 photons
+        brightness   at most 6.080e-5 photons/cm²/s
+        sensitivity  3.433e-5 photons/cm²/s (4.82 photons)
+
+      """
+  })
+}
+
+test "an alias does nothing unless its OTHER is a target in the file" with scenarios {
+  options = alias_options(["M1=Crab", "4U 0900-40=Vela X-1", "ascent=Crab", "crab=Cyg X-1"])
+  with_tool(() => {
+    expect run_command("{method} {options} --alias=-north=Crab flight.csv")
+      == CommandResult { stdout: flight_report.utf8_lossy() }
+  })
+}
+
+test "a segment can't be counted twice by listing it under two names" with scenarios {
+  given: List<Text> = ["M1=Crab", "Tau X-1=Crab"]
+  first = "M1,a,38,good,2000,4,2,0.8\n"
+  with_tool(() => {
+    for second in ["Crab,a,38,good,2000,4,2,0.8", "Tau X-1,a,,bad,,,,"] {
+      expect run_aliased(given, first + second)
+        == refused(1, "line 3 repeats the segment on line 2")
+    }
+
+    expect run_aliased(given, first + "Vela,a,,bad,,,,").exit_code == 0
+  })
+}
+
+test "the bounds apply to the whole target, and a refusal gives its NAME" with scenarios {
+  given: List<Text> = ["M1=Crab", "Tau X-1=Crab"]
+  too_many = refused(1, "Crab: its counts or its background add up to over a million photons")
+  with_tool(() => {
+    expect run_aliased(given, "M1,a,38,good,1,500000,1,1\nTau X-1,b,38,good,1,500001,1,1")
+      == too_many
+    expect run_aliased(given, "M1,a,38,good,1,1,500000,1\nTau X-1,b,38,good,1,1,500001,1")
+      == too_many
+    expect run_aliased(given, "M1,a,38,good,1.5e38,1,1,1\nTau X-1,b,38,good,1.5e38,1,1,1")
+      == refused(1, "Crab: its exposure isn't between 1e-40 and 1e40 cm² s")
+    expect run_aliased_nodding(
+      given,
+      "M1,a,on,38,good,2000,6000,0.8\nTau X-1,b,on,38,good,2000,4001,0.8",
+    ) == refused(1, "Crab: its counts on source add up to over 10,000 photons")
+    expect run_aliased_nodding(given, "M1,a,off,38,good,1,1000000,\nTau X-1,b,off,38,good,1,1,")
+      == refused(1, "Crab: its counts off source add up to over a million photons")
+    expect run_aliased_nodding(given, "M1,a,on,38,good,10,1,1\nTau X-1,b,off,38,good,1,1001,")
+      == refused(1, "Crab: over 10,000 photons are expected from its background")
+  })
+}
+
+test "a wrong alias exits with 2, whatever the file holds" with scenarios {
+  mistakes: List<(List<Text>, Text)> = [
+    (["Crab"], `"Crab" has to be OTHER=NAME, with exactly one =`),
+    ([""], `"" has to be OTHER=NAME, with exactly one =`),
+    (["M1=Tau=Crab"], `"M1=Tau=Crab" has to be OTHER=NAME, with exactly one =`),
+    (["Crab= "], `"Crab= " has a blank name`),
+    (["=Crab"], `"=Crab" has a blank name`),
+    (["M1=Crab", "M1=Cyg X-1"], `"M1" is the OTHER of two aliases`),
+    (["Crab=Crab"], `"Crab" is both an OTHER and a NAME`),
+    (["M1=Tau X-1", "Tau  X-1=Crab"], `"Tau X-1" is both an OTHER and a NAME`),
+  ]
+
+  with_tool(() => {
+    for (given, message) in mistakes {
+      expected = refused(2, "--alias: {message} (see --help)")
+      expect run_aliased(given, "Crab,a,38,good,2000,4,2,0.8") == expected
+      expect run_aliased(given, "Crab,a,38,good,2000,four,2,0.8") == expected
+      expect run_command("{method} {alias_options(given)}", input: [0xff]) == expected
+      expect run_command("{method} {alias_options(given)} missing.csv") == expected
+    }
   })
 }

@@ -1,5 +1,6 @@
 // Reads a flight's observing segments from CSV, and chooses the usable ones.
 import csv
+import ./aliases { Aliases }
 import ./names { Name, as_seen }
 
 type Health = good | bad
@@ -99,8 +100,9 @@ Problem is Shown {
   }
 }
 
-// A segment that's listed twice is refused, since its photons would be counted twice.
-pub fn parse(text: Str, min_km: Kilometers, mode: Mode) -> List<Segment> {
+// A segment that's listed twice is refused, even under two of its target's names, since its photons
+// would be counted twice.
+pub fn parse(text: Str, min_km: Kilometers, mode: Mode, aliases: Aliases) -> List<Segment> {
   claim if succeeds { result.size > 0 }
   claim if succeeds {
     every i in 0..result.size {
@@ -125,8 +127,11 @@ pub fn parse(text: Str, min_km: Kilometers, mode: Mode) -> List<Segment> {
   for (line, typed) in read_rows(text, min_km, mode) {
     invariant every earlier in segments { lines.has((earlier.target, earlier.name)) }
 
+    logged = as_seen(typed.target)
+    target = aliases.name_for(logged) else logged
+
     // allow(slow-guard): names are short
-    segment = Segment { ..typed, target: as_seen(typed.target), name: as_seen(typed.name) }
+    segment = Segment { ..typed, target, name: as_seen(typed.name) }
 
     key = (segment.target, segment.name)
     if lines.get(key) is some(earlier_line) { fail Problem.repeated(line, earlier_line) }

@@ -1,9 +1,11 @@
 const header = "target,segment,altitude_km,health,seconds,counts,background,transmission\n"
 
-fn segments_in(text: Str) -> List<Segment> { parse(text, 35.0, :staring) }
+const no_aliases = aliases.parse([]) catch _ { panic("an empty list is valid") }
+
+fn segments_in(text: Str) -> List<Segment> { parse(text, 35.0, :staring, no_aliases) }
 
 fn refusal(text: Str, mode: Mode = :staring) -> Text {
-  _ = parse(text, 35.0, mode) catch e { return "{e}" }
+  _ = parse(text, 35.0, mode, no_aliases) catch e { return "{e}" }
   "accepted"
 }
 
@@ -216,7 +218,7 @@ test "spaces around a quoted cell are ignored too" {
 const nodding_header = "target,segment,pointing,altitude_km,health,seconds,counts,transmission\n"
 
 fn nodding_statuses(text: Str) -> List<Status> {
-  parse(text, 35.0, :nodding).map(segment => segment.status)
+  parse(text, 35.0, :nodding, no_aliases).map(segment => segment.status)
 }
 
 test "a nodding flight needs no transmission off source, and no pointing where it's left out" {
