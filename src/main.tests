@@ -705,6 +705,7 @@ test "a source with two names gets one block, where the first of them appears" w
   with_tool(() => {
     expect blocks_in(run_aliased(["Tau X-1=Crab"], rows)) == """
       Crab
+        also called  Tau X-1
         segments     2 of 2 used
         photons      9 counted, 4 expected from background
         signal       1.330 to 11.300 photons
@@ -719,6 +720,116 @@ test "a source with two names gets one block, where the first of them appears" w
         sensitivity  3.433e-5 photons/cm²/s (4.82 photons)
 
       """
+  })
+}
+
+test "other names, left-out segments and cautions keep the file's order" with scenarios {
+  rows = """
+    M1,ascent,31,good,900,11,6,0.4
+    Crab,dropout,,bad,,,,
+    Tau X-1,low-1,38,good,500,0,0.5,0
+    Her X-1,h,39,good,3000,2,1,0.7
+    Crab,low-2,38,good,500,1,0.5,0
+    Tau X-1,dawn,38,bad,,,,
+    Tau X-1,night,38,good,2500,3,2,0.8
+    """
+
+  with_tool(() => {
+    expect blocks_in(run_aliased(["Tau X-1=Crab", "M1=Crab"], rows)) == """
+      Crab
+        also called  M1
+        also called  Tau X-1
+        segments     3 of 6 used
+        left out     ascent (too low)
+        left out     dropout (bad instrument health)
+        left out     dawn (bad instrument health)
+        photons      4 counted, 3 expected from background
+        signal       at most 5.600 photons
+        brightness   at most 5.600e-5 photons/cm²/s
+        sensitivity  4.418e-5 photons/cm²/s (4.42 photons)
+        caution      low-1 is used, but lets no light through
+        caution      low-2 is used, but lets no light through
+
+      Her X-1
+        segments     1 of 1 used
+        photons      2 counted, 1 expected from background
+        signal       at most 4.915 photons
+        brightness   at most 4.681e-5 photons/cm²/s
+        sensitivity  3.121e-5 photons/cm²/s (3.28 photons)
+
+      """
+  })
+}
+
+test "NAME needn't be in the file, and case counts in an alias but extra spaces don't"
+    with scenarios {
+  options = alias_options([" Tau  X-1 = Crab  Nebula", "4U 1956+35=Cyg X-1"])
+  rows = "Tau X-1,a,38,good,2000,6,2,0.8\ntau x-1,b,38,good,1000,1,1,0.8\n"
+  with_tool(() => {
+    outcome = run_command("{method} --confidence 0.95 {options}", input: header + rows)
+    expect blocks_in(outcome) == """
+      Crab Nebula
+        also called  Tau X-1
+        segments     1 of 1 used
+        photons      6 counted, 2 expected from background
+        signal       0.610 to 10.755 photons
+        brightness   7.625e-6 to 1.345e-4 photons/cm²/s
+        sensitivity  5.954e-5 photons/cm²/s (4.76 photons)
+
+      tau x-1
+        segments     1 of 1 used
+        photons      1 counted, 1 expected from background
+        signal       at most 4.145 photons
+        brightness   at most 1.037e-4 photons/cm²/s
+        sensitivity  1.014e-4 photons/cm²/s (4.05 photons)
+
+      """
+  })
+}
+
+test "off segments under any of the names serve the whole target" with scenarios {
+  rows = """
+    Crab,a,on,38.5,good,2000,15,0.8
+    Tau X-1,b,off,37.1,good,2000,2,
+    Crab blank,c,off,37.4,good,4000,5,
+    """
+
+  with_tool(() => {
+    expect blocks_in(run_aliased_nodding(["Crab blank=Crab", "Tau X-1=Crab"], rows)) == """
+      Crab
+        also called  Tau X-1
+        also called  Crab blank
+        segments     3 of 3 used
+        time         2000 s on source, 6000 s off
+        photons      15 counted on source, 7 off, 2.33 expected from background
+        signal       6.310 to 20.330 photons
+        brightness   7.887e-5 to 2.542e-4 photons/cm²/s
+        sensitivity  5.534e-5 photons/cm²/s (4.43 photons)
+        caution      mean altitude is 38.5 km on source, but 37.3 km off
+
+      """
+  })
+}
+
+test "a target with no limit still lists its other names" with scenarios {
+  with_tool(() => {
+    expect blocks_in(run_aliased(["M1=Crab", "Tau X-1=Crab"], "M1,a,,bad,,,,")) == """
+      Crab
+        also called  M1
+        segments     0 of 1 used
+        left out     a (bad instrument health)
+        no limit     no segment is usable
+
+      """
+  })
+}
+
+test "an alias can't put its own lines or colors in a report or a message" with scenarios {
+  with_tool(() => {
+    blocks = blocks_in(run_aliased(["M\n1\x1b[31m=A\nB\x1b[31m"], "M 1\x1b[31m,a,,bad,,,,"))
+    expect blocks.starts_with("A B\u{fffd}[31m\n  also called  M 1\u{fffd}[31m\n")
+    message = run_aliased(["A\nB\x1b[31m"], "").stderr
+    expect message.lines().size == 1 and not message.contains("\x1b")
   })
 }
 

@@ -100,7 +100,8 @@ fn target_rows(target: Target, method: Method) -> List<Row> {
   }
 
   used = target.usable.size
-  var rows: List<Row> = [("segments", "{used} of {used + target.excluded.size} used")]
+  var rows: List<Row> = target.other_names.map(name => ("also called", name))
+  rows.push(("segments", "{used} of {used + target.excluded.size} used"))
   for segment in target.excluded {
     rows.push(("left out", "{segment.name} ({segment.why.reason})"))
   }

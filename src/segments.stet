@@ -46,7 +46,12 @@ pub table Exclusion | reason: Str {
 // A segment that's left out has no measurements, so none can reach a limit or the report.
 pub type Status = usable(Reading) | left_out(Exclusion)
 
-pub data Segment { target: Name, name: Name, status: Status }
+pub data Segment {
+  target: Name,
+  logged_as: Text? = none,  // what the row calls its target, if that's an alias's OTHER
+  name: Name,
+  status: Status,
+}
 
 // A file needs all of its mode's columns, even if no row's measurements are read.
 data StaringColumns {
@@ -127,11 +132,16 @@ pub fn parse(text: Str, min_km: Kilometers, mode: Mode, aliases: Aliases) -> Lis
   for (line, typed) in read_rows(text, min_km, mode) {
     invariant every earlier in segments { lines.has((earlier.target, earlier.name)) }
 
-    logged = as_seen(typed.target)
-    target = aliases.name_for(logged) else logged
-
     // allow(slow-guard): names are short
-    segment = Segment { ..typed, target, name: as_seen(typed.name) }
+    var segment = Segment {
+      target: as_seen(typed.target),
+      name: as_seen(typed.name),
+      status: typed.status,
+    }
+
+    if aliases.name_for(segment.target) is some(name) {
+      segment.logged_as = replace(edit segment.target, name)
+    }
 
     key = (segment.target, segment.name)
     if lines.get(key) is some(earlier_line) { fail Problem.repeated(line, earlier_line) }

@@ -8,7 +8,12 @@ import ./strengths { Expected }
 pub data Used { name: Text, measured: Reading }
 pub data LeftOut { name: Text, why: Exclusion }
 
-pub data Target { name: Text, usable: List<Used>, excluded: List<LeftOut> }
+pub data Target {
+  name: Text,
+  other_names: List<Text> = [],  // in the order that they first appear in the file
+  usable: List<Used>,
+  excluded: List<LeftOut>,
+}
 
 pub fn Used.has_light(self) -> Bool { @measured.transmission() is some(share) and share > 0.0 }
 
@@ -63,7 +68,8 @@ fn Target.new(name: Str, own: [Segment]) -> Target {
     }
   }
 
-  Target { name, usable, excluded }
+  other_names = Set.of(own.filter_map(segment => segment.logged_as)).into_list()
+  Target { name, other_names, usable, excluded }
 }
 
 // A sum of Poisson counts is a Poisson count, so a target's segments act as one long observation.
