@@ -897,3 +897,66 @@ test "a wrong alias exits with 2, whatever the file holds" with scenarios {
     }
   })
 }
+
+table Logged | text: Str | source: Str {
+  crab       | "Crab"    | "Crab"
+  messier    | "M1"      | "Crab"
+  taurus     | "Tau X-1" | "Crab"
+  uhuru      | "4U 1956" | "Cyg X-1"
+  lower_case | "m1"      | "m1"
+}
+
+const sample_aliases: List<Text> = ["M1=Crab", "4U 1956=Cyg X-1", "Tau X-1=Crab", "M31=Andromeda"]
+
+data LogRow { target: Logged, is_on: Bool, is_healthy: Bool, counts: Few }
+
+type Logbook = List<LogRow> where 1 <= it.size <= 6
+
+// Returns a file that can be read with or without --measure-background.
+fn logbook_file(rows: Logbook, segment_names: Int, target_cell: fn(Logged) -> Text) -> Text {
+  var file = "pointing,{header}"
+  for index, row in rows {
+    pointing = if row.is_on { "on" } else { "off" }
+    name = "s{index % segment_names}"
+    health = if row.is_healthy { "good" } else { "bad" }
+    file.add("{pointing},{target_cell(row.target)},{name},38,{health},600,{row.counts},0.5,0.8\n")
+  }
+
+  file
+}
+
+fn with_other_names(block: Str, rows: Logbook) -> Text {
+  (source, some(rest)) = block.cut('\n') else return block  // A refusal prints nothing.
+  var lines: List<Text> = [source]
+  for row in rows {
+    if row.target.source == source and row.target.text != source {
+      lines.push_unique("also called {row.target.text}")
+    }
+  }
+
+  "{lines.join("\n")}\n{rest}"
+}
+
+// An `also called` row can widen a block's first column.
+fn unaligned(report: Str) -> List<Text> {
+  report.lines().map(line => line.words().list().join(" "))
+}
+
+test "aliases, in either order, do what editing the log would, and list the other names" (
+  rows: Logbook,
+  is_nodding: Bool,
+) with scenarios {
+  set_time_limit(120s)
+  options = if is_nodding { "{method} --measure-background" } else { "{method}" }
+  segment_names = each(rows.size, 2)  // With just two, a target may repeat one.
+  logged = logbook_file(rows, segment_names, target => target.text)
+  with_tool(() => {
+    edited = run_command(options, input: logbook_file(rows, segment_names, target => target.source))
+    aliased = run_command("{options} {alias_options(sample_aliases)}", input: logged)
+    expect (aliased.exit_code, aliased.stderr) == (edited.exit_code, edited.stderr)
+    expected = edited.stdout.split_text("\n\n").map(block => with_other_names(block, rows))
+    expect unaligned(aliased.stdout) == unaligned(expected.join("\n\n"))
+    expect run_command("{alias_options(sample_aliases.reversed())} {options}", input: logged)
+      == aliased
+  })
+}

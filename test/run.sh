@@ -37,6 +37,7 @@ expect_text err 'the output is incomplete'
 
 expect_exit 0 "$PROGRAM" --help
 expect_text out usage
+expect_text out '--alias OTHER=NAME'
 
 # A month-long flight, cut into segments of ten seconds. Every other one is too low.
 awk 'BEGIN {
@@ -71,3 +72,11 @@ expect_exit 0 "$PROGRAM" --area 1 --min-altitude 35 --measure-background nodding
 expect_text out '1262500 s on source, 1262500 s off'
 expect_text out 'at most 8.985 photons'
 expect_text out 'mean altitude is 38.5 km on source, but 37.4 km off'
+
+# The first long flight again, with its segments dealt out among 10,000 names.
+awk -F, -v OFS=, 'NR > 1 { $1 = "A" (NR - 2) % 10000 } { print }' long.csv > renamed.csv
+aliases=$(awk 'BEGIN { for (i = 9999; i >= 0; i--) print "--alias A" i "=A" }')
+expect_exit 0 "$PROGRAM" --area 1 --min-altitude 35 long.csv
+awk '{ print } $0 == "A" { for (i = 0; i < 10000; i++) print "  also called  A" i }' out > expected
+expect_exit 0 "$PROGRAM" --area 1 --min-altitude 35 $aliases renamed.csv
+cmp expected out
