@@ -41,6 +41,10 @@ fn run(options: Options) {
     identical(min_km, options.min_altitude) and (mode == :nodding) == options.measure_background
   }
 
+  claim before segments.parse(_, _, _, given) {
+    aliases.parse(options.aliases) returns parsed and identical(given, parsed)
+  }
+
   claim before report.write(given, method) {
     last segments.parse returned parsed and identical(given, parsed) and identical(method, Method {
       min_altitude_km: options.min_altitude,
@@ -55,6 +59,11 @@ fn run(options: Options) {
   }
 
   claim if fails :bad_data(_) { io.with_stdout never called }
+
+  // A wrong alias is refused whatever the file holds.
+  claim if aliases.parse failed _ {
+    fails :bad_option(_) and io.reader_or_stdin never called and io.with_stdout never called
+  }
 
   known_as = aliases.parse(options.aliases) catch e {
     fail Failure.bad_option("--alias: {e} (see --help)")

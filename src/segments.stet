@@ -119,8 +119,19 @@ pub fn parse(text: Str, min_km: Kilometers, mode: Mode, aliases: Aliases) -> Lis
 
   // Every row that's read is kept, whatever it counted, and nothing but its names is changed.
   claim if succeeds {
+    last read_rows returned rows
+      and result.size == rows.size
+      and every at, row in rows { identical(row.1.status, result[at].status) }
+  }
+
+  // A row stays with the target that it names, unless an alias gives it another.
+  claim if succeeds {
     last read_rows returned rows and result.size == rows.size and every at, row in rows {
-      identical(row.1, Segment { ..result[at], target: row.1.target, name: row.1.name })
+      logged = as_seen(row.1.target)
+      match aliases.name_for(logged) {
+        some(name) => result[at].target == name and result[at].logged_as == logged
+        none => result[at].target == logged and result[at].logged_as is none
+      }
     }
   }
 

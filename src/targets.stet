@@ -45,6 +45,13 @@ pub fn sort_into_targets(segments: [Segment]) -> List<Target> {
       .filter_map(segment => left_out(segment))
   }
 
+  claim every target in result {
+    every other: Text {
+      target.other_names.has(other)
+        == segments.any(segment => segment.target == target.name and segment.logged_as == other)
+    }
+  }
+
   claim every segment in segments { result.any(target => target.name == segment.target) }
   claim every target in result { segments.any(segment => segment.target == target.name) }
   claim every i in 0..result.size {
@@ -56,6 +63,10 @@ pub fn sort_into_targets(segments: [Segment]) -> List<Target> {
 
 fn Target.new(name: Str, own: [Segment]) -> Target {
   claim result.name == name
+  claim every other: Text {
+    result.other_names.has(other) == own.any(segment => segment.logged_as == other)
+  }
+
   claim identical(result.usable, own.filter_map(segment => used(segment)))
   claim result.excluded == own.filter_map(segment => left_out(segment))
   claim result.usable.size + result.excluded.size == own.size
