@@ -117,6 +117,32 @@ the confidence allows: one flight in ten at 90%. But the method has two limits.
 - Its coverage of a real source is approximate. At 90%, it dips to about 85% for 1.8 photons over a
   true background of 0.1, with twice as long on source as off.
 
+## One source with several names
+If one night's log says `Crab` and the next says `Tau X-1`, give `--alias "Tau X-1=Crab"`. The two
+are then one target:
+
+    Crab
+      also called  Tau X-1
+      segments     2 of 2 used
+      photons      9 counted, 4 expected from background
+      signal       1.330 to 11.300 photons
+      brightness   8.312e-6 to 7.063e-5 photons/cm²/s
+      sensitivity  3.013e-5 photons/cm²/s (4.82 photons)
+
+`--alias OTHER=NAME` may be given any number of times, in any order. As in the file, extra spaces in
+a name don't count, and case does. NAME needn't be in the file. An alias whose OTHER isn't a target
+there does nothing, so one list can serve every flight.
+
+The block is headed NAME, and stands where the first of its names appears. It starts with an
+`also called` row for each other name that the file has, even if only in left-out segments. Those
+rows, the `left out` rows and the cautions about no light keep the file's order.
+
+The bounds apply to the whole target, and off segments under any of its names serve all of it. It
+still can't list the same segment twice, so `Crab,a` and `Tau X-1,a` refuse the file.
+
+The program exits with 2 if an alias doesn't have exactly one `=` or has a blank side, if two have
+the same OTHER, or if a name is both an OTHER and a NAME.
+
 ## Cautions
 Rows labelled `caution` follow a target's sensitivity where its limit could mislead. They change no
 number and no exit status.
@@ -145,6 +171,11 @@ The proofs take the C code's probabilities as they come, and cover runs that don
   measurements that were read for it, all in range. Turning the file into rows and cells into
   numbers, deciding which spellings are the same name, and which reason a left-out segment is given,
   are only tested.
+- **Aliases.** Once they're read as pairs of names, they're refused exactly when two have the same
+  OTHER, or a name is both an OTHER and a NAME. The input isn't opened then. Otherwise a row under
+  an OTHER goes to its NAME, and every other row stays with its own target, whatever the order of
+  the aliases. A target's other names are just the OTHERs that its rows were logged under. Reading
+  each option as a pair, and ordering and printing the `also called` rows, are only tested.
 - **Left-out segments.** Their measurements are never read as numbers or kept, so they can't reach a
   target. The report is written from the targets alone, and a run that succeeds prints exactly that
   report. That the CSV reader lets any text through in those cells, and the order of the targets,
@@ -199,6 +230,7 @@ Besides what's named above:
   the intervals' coverage between tested strengths.
 - Which cautions a target gets.
 - Whole reports for small generated flights, against the model, and with other left-out cells.
+- Whole reports with aliases, against the same log edited by hand, and with the aliases reversed.
 - The built program, by test/reference.py, up to 50,000 photons. It checks intervals and brightness
   in 40-digit arithmetic, and the sensitivity against a belt of its own in floats. slow/extremes.sh
   runs it at a million photons, with `PROGRAM` set to the built program.
