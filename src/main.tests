@@ -945,10 +945,11 @@ fn unaligned(report: Str) -> List<Text> {
 test "aliases, in either order, do what editing the log would, and list the other names" (
   rows: Logbook,
   is_nodding: Bool,
+  may_repeat: Bool,
 ) with scenarios {
   set_time_limit(120s)
   options = if is_nodding { "{method} --measure-background" } else { "{method}" }
-  segment_names = each(rows.size, 2)  // With just two, a target may repeat one.
+  segment_names = if may_repeat { 2 } else { rows.size }
   logged = logbook_file(rows, segment_names, target => target.text)
   with_tool(() => {
     edited = run_command(options, input: logbook_file(rows, segment_names, target => target.source))
