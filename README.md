@@ -163,52 +163,61 @@ photons are seen than background predicts: for 0 photons over a background of 3,
 1.08, and this program has 0.955. Both hold the requested probability.
 
 ## What's proved
-The proofs take the C code's probabilities as they come, and cover runs that don't panic.
+The proofs take the C code's probabilities as they come, and cover runs that don't panic. They start
+once the options and the file's cells have been read, and end with each target's limits. So these
+are only tested:
+
+- Reading each option, turning the file into rows and cells into numbers, and deciding which
+  spellings are the same name.
+- That valid input gets a report, and that a target over a bound refuses the whole file.
+- That every target's block is printed, in order and under its own name, with each row and number in
+  its place, and each limit rounded outward.
+
+Between those steps, this is what's proved:
 
 - **Segments.** Every row that's read is kept, and no two have the same target and segment names.
-  Each target is listed once. Its usable segments are exactly its own with good health and enough
-  altitude, so no measurement plays a part in the choice, even a missing one. Each has the
-  measurements that were read for it, all in range. Turning the file into rows and cells into
-  numbers, deciding which spellings are the same name, and which reason a left-out segment is given,
-  are only tested.
-- **Aliases.** Once they're read as pairs of names, they're refused exactly when two have the same
-  OTHER, or a name is both an OTHER and a NAME. The input isn't opened then. Otherwise a row under
-  an OTHER goes to its NAME, and every other row stays with its own target, whatever the order of
-  the aliases. A target's other names are just the OTHERs that its rows were logged under. Reading
-  each option as a pair, and ordering and printing the `also called` rows, are only tested.
-- **Left-out segments.** Their measurements are never read as numbers or kept, so they can't reach a
-  target. The report is written from the targets alone, and a run that succeeds prints exactly that
-  report. That the CSV reader lets any text through in those cells, and the order of the targets,
-  are only tested.
+  They're sorted into one target for each name. A target's usable segments are exactly its own with
+  good health and enough altitude, whatever they measured. Each has the measurements that were read
+  for it, all in range.
+- **Aliases.** They're refused exactly when two have the same OTHER, or a name is both an OTHER and
+  a NAME. The input isn't opened then. Otherwise a row under an OTHER goes to its NAME, and every
+  other row stays with its own target, whatever the order of the aliases. A target's other names are
+  just the OTHERs that its rows were logged under. That every `--alias` is read as a pair of names,
+  or else refused, is only tested.
+- **Left-out segments.** Their measurements are never read as numbers or kept, so they can't reach
+  the report. That those cells may hold any text, and which reason a segment is given for being left
+  out, are only tested.
 - **Totals.** Without `--measure-background`, a target's count, background and `seconds` ×
-  `transmission` are the sums over its usable segments. It has too many photons exactly when one of
-  the first two is over a million. The library's routine for adding floats is only tested.
-- **On and off source.** With a measured background, a target's count and exposure are the sums over
-  its usable on segments alone. Its background is worked out from the off segments' photons and the
-  two times, without the count on source. The file is refused for over 10,000 photons on source or a
-  million off. The arithmetic on times is only tested, and so are the rules that rest on it: their
+  `transmission` are the sums over its usable segments. It's over the bound on photons exactly when
+  its count or its background is over a million. The library's routine for adding floats is only
+  tested.
+- **On and off source.** With a measured background, a target's count and `seconds` × `transmission`
+  are the sums over its usable on segments alone. Its background is worked out from just its usable
+  off segments' photons, its time on source and its time off. No limit is worked out from over
+  10,000 photons on source or a million off. The two times are only tested, including that every
+  usable segment adds its seconds, whatever it counted. So are the rules that rest on them: their
   ratio, whether there's enough time, and the bound on the expected background.
-- **The belt,** which is the table of tested strengths and their accepted counts. Its rows are an
-  unbroken run of the tested strengths, which depend on the background alone. Each row holds the
-  counts accepted at its own strength, with the target's background and the user's confidence. They
-  hold at least the requested probability. No probability is above what the C code gave for that
-  count, strength and background. That they're the best-ranked counts is only tested. With a
-  measured background, each count's greatest chance is found once and kept. That it's right,
-  whichever part of the belt is built, is only tested.
-- **No more counts than needed.** A row's counts would fall short without one of their ends. That's
-  only tested where the lowest of them ties for first place. It always does at a strength of 0,
-  which is the row that decides whether a source is detected.
-- **Where a belt stops.** It starts at 0 or at a strength that Chernoff's bound calls too faint, and
-  ends at one that the bound calls too bright. With a measured background, Bernstein's bound says
-  what's too faint. That the bounds are worked out correctly, so that no strength beyond those
-  accepts the count, is only tested.
-- **Intervals.** A target's interval is read from such a belt, at its own count. It includes every
-  strength there that accepts the count, and each end is one step outside one that does, or is 0.
-- **Brightness.** Each limit times the exposure is its end of the interval, to a part in 10^14. No
-  limit is negative, the upper one is above 0, and the lower one isn't above it. A target only goes
-  without a limit if none of its usable segments let any light through, or if it has too little time
-  on or off source. The proofs stop before printing. That each number is printed in its own place,
-  rounded outward, is only tested.
+- **The belt,** which is the table of the counts that each tested signal strength accepts. Those
+  strengths depend on the background alone, and none is skipped between the belt's first and last.
+  At each, the accepted counts hold at least the requested probability, over the target's own
+  background. No count's probability is taken as more than the C code gave for it. The ranks, and
+  that the best-ranked counts are the ones accepted, are only tested. With a measured background, so
+  is that a count's rank doesn't depend on which part of the belt is built.
+- **How many counts are accepted.** A strength accepts an unbroken range of counts, which would fall
+  short of the requested probability without the likelier of its two ends. Where its lowest count
+  ties for first place, that's only tested. This is always so at a strength of 0, which decides
+  whether a source is detected.
+- **Where a belt stops.** It starts at 0, or at a strength that's judged too faint to accept the
+  target's count, and ends at one that's judged too bright. Chernoff's and Bernstein's bounds do the
+  judging. That they're applied correctly, so that no strength outside the belt accepts the count,
+  is only tested.
+- **Intervals.** A target's interval includes every strength in its belt that accepts its count.
+  Each end is one step outside such a strength, or is 0.
+- **Brightness.** Each limit is its end of the interval divided by the exposure, to a part in 10^14.
+  The exposure is the area times the sum of `seconds` × `transmission`. No limit is negative, the
+  upper one is above 0, and the lower one isn't above it. A target that's within the bounds only
+  goes without a limit if none of its usable segments let any light through, or if it has too little
+  time on or off source.
 - **The sensitivity** is worked out from the target's background and the confidence, without its
   count, and is divided by the same exposure. Its value is only tested.
 
