@@ -64,3 +64,55 @@ Each of these follows the written rules, but could hurt a user. The worst is fir
 6. **A segment name that two of a target's names share refuses the file, even if both rows are left
    out.** `Crab,ascent,3,good,,,,` and `Tau X-1,ascent,3,good,,,,` exit with 1 under the alias above,
    though no photon could count twice. This bears on the open question in NOTES.md.
+
+## 2027-01-08, at a578502
+**No bug found.** This review looked where the one above didn't, whose six questions still stand.
+
+### What was tried
+- 120 brighter targets against a separate belt that sorts the counts by rank, over known backgrounds
+  from about 20 photons into the thousands, where the step grows, and measured ones up to about 120.
+  Every interval and sensitivity agreed.
+- Every count from 0 to 29 in 42 settings, including backgrounds an ulp from a whole number, a time
+  ratio of 1e-9 and confidences down to 1e-15. None panicked, and no end fell as the count rose.
+- 12,000 generated files, with shuffled columns, quoted line breaks and mixed line endings, and many
+  of them damaged, against a separate CSV reader. Each was read or refused alike.
+- Ways of writing options, counts and file names, and the line numbers in messages.
+- README.md's release command and its two example flights, on a fresh clone.
+- The program moved, reached through a link, paused, run 24 at once, and with its streams closed.
+  Killing it or its C process printed no limits, and left nothing running.
+- 500,000 rows with 17-digit times (3 s) or after an open quote (0.1 s), and 300 targets (23 s).
+
+### For the owner to decide
+None of these breaks a written rule, but each could hurt a user. The worst is first. Runs have
+`--area 50 --min-altitude 35`, and this header:
+
+    target,segment,altitude_km,health,seconds,counts,background,transmission
+
+1. **Altitudes in metres turn off the altitude cut, with no caution.** `A,ascent,12000,good,100,30,4,0.1`
+   and `A,b,38000,good,100,4,4,0.8` give "2 of 2 used" and "17.015 to 37.010 photons". With 12 and
+   38, the ascent is left out, and it's "at most 4.600". Should an altitude that no balloon can reach
+   be refused?
+
+2. **A nearly opaque segment can make a detection, with no caution,** since only a transmission of
+   exactly 0 gets one. `A,a,38,good,100,2,2,0.8` and `A,b,38,good,100,12,2,0.001` give "4.500 to
+   17.505 photons". The whole excess is in `b`, which has about a thousandth of the exposure. Should
+   such a segment get the caution too?
+
+3. **With a measured background, a real source can be missed twice as often as the confidence
+   says.** README.md gives a figure only for 90%. Over a true background of 0.01, with ten times as
+   long on source as off, 3.91 photons are covered 98.0% of the time at 99%, and 5.14 photons 99.42%
+   at 99.73%. At 68.27%, 0.78 photons get 54.6%. Should README.md say so?
+
+4. **Some spellings of a whole count refuse the file, and the message doesn't say why.** A count of
+   15 is read from `15.00`, `15.0000` and `1.50e+01`. But `15.000`, `1.5e1` and a spreadsheet's
+   `1.50E+01` exit with 1 and "counts: must be a whole number". So a log with three decimals in every
+   column, as in `A,a,38.000,good,100.000,15.000,4.000,0.800`, gets no report. Refusing `15.000` is
+   fair, since it may mean 15,000, but no page says which spellings count. Should one?
+
+5. **Hyphens that look the same make two targets.** `Cyg X-1` and `Cyg X‐1`, with U+2010 as it may be
+   pasted from a paper, get two blocks whose headings look alike, each with its own weaker limit.
+   Should they be one name, as they are with different kinds of space?
+
+6. **A target over a bound is only refused after the earlier ones are worked out.**
+   `A,a,38,good,100,1000000,1000000,1` and then `B,a,38,good,100,1000001,4,1` take 49 s to exit with 1
+   and no limits. Should the bounds be checked first?
