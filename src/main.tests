@@ -961,3 +961,30 @@ test "aliases, in either order, do what editing the log would, and list the othe
       == aliased
   })
 }
+
+fn refused_for_open_quote(line: Int) -> CommandResult {
+  refused(1, "a quote isn't closed, on line {line}")
+}
+
+test "ditto marks refuse the file, and don't swallow the segments between them" with scenarios {
+  in_notes = """
+    target,segment,altitude_km,health,seconds,counts,background,transmission,note
+    A,a,38,good,100,2,2,0.8,clear
+    A,b,38,good,100,2,2,0.8,"
+    A,c,38,good,100,12,2,0.8,"
+
+    """
+
+  in_left_out_rows = header + """
+    A,a,38,good,100,2,2,0.8
+    A,x,3,good,",,,
+    A,c,38,good,100,12,2,0.8
+    A,y,3,good,",,,
+
+    """
+
+  input = each(in_notes, in_left_out_rows)
+  with_tool(() => {
+    expect run_command(method, input: input) == refused_for_open_quote(3)
+  })
+}
