@@ -266,3 +266,48 @@ test "each mode takes the other's column as an extra one" {
   expect segments_in("{header.trim()},pointing,pointing\n{sample_row},off,north")
     == segments_in(header + sample_row)
 }
+
+// What someone may type in a cell that can hold any text.
+table Remark        | typed: Str      | is_closed: Bool {
+  plain             | `clear`         | true
+  comma             | `"clear, calm"` | true
+  inches            | `"a 5"" drift"` | true
+  quoted_ditto      | `""""`          | true
+  padded            | ` "clear" `     | true
+  ditto             | `"`             | false
+  padded_ditto      | ` " `           | false
+  unfinished        | `"clear, and`   | false
+  unfinished_inches | `"a 5""`        | false
+}
+
+// The remark goes in place of the ?, and the line's number in place of the #.
+table LineKind      | pattern: Str {
+  empty             | ""
+  note              | "A,#,38,good,600,7,4,0.8,?"
+  target            | "?,#,38,good,600,7,4,0.8,"
+  left_out_note     | "A,#,3,good,,,,,?"
+  left_out_seconds  | "A,#,3,good,?,,,,"
+  left_out_altitude | "A,#,?,bad,,,,,"
+}
+
+test "each line that isn't empty is one segment, unless a quote is left open on some line" (
+  heading: Remark,
+  lines: List<(LineKind, Remark, csv.LineEnding)>,
+  last_ending: csv.LineEnding?,
+) {
+  var text = "{header.trim()},{heading.typed}\nA,2,38,good,600,7,4,0.8,"
+  var filled: List<Text> = ["2"], left_open: List<Int> = if heading.is_closed { [] } else { [1] }
+  for index, (kind, remark, ending) in lines {
+    number = index + 3
+    text.add(ending.text() + kind.pattern.replace("#", "{number}").replace("?", remark.typed))
+    if kind == :empty { continue }
+    filled.push("{number}")
+    if not remark.is_closed { left_open.push(number) }
+  }
+
+  if last_ending is some(ending) { text.add(ending.text()) }
+  match left_open.first() {
+    some(number) => expect refusal(text) == "a quote isn't closed, on line {number}"
+    none => expect segments_in(text).map(segment => segment.name) == filled
+  }
+}
