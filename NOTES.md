@@ -15,7 +15,8 @@
 5. No brightness limit is negative, and no lower limit is above its upper limit.
 6. The method is fixed before the counts are seen: the tested strengths, the counts that each
    accepts and the expected sensitivity don't depend on what was counted on source.
-7. Nothing that a left-out segment measured can change the report, or whether there is one.
+7. Nothing that a left-out segment measured can change the report, or whether there is one, so long
+   as its row is well-formed.
 8. No limit is ever worked out from a missing or invalid measurement, and no segment is left out for
    having one.
 9. A caution changes nothing else in the report, and no exit status.
@@ -24,6 +25,7 @@
 11. No off-source photon counts as signal, and no off-source second as exposure.
 12. In a report, aliases never change the block of a target that none of them names.
 13. The order of the aliases never changes a report.
+14. When there's a report, every line after the header that isn't empty is exactly one segment.
 
 ## Other rules
 - Upper limits aren't smoothed over the background, as a few in the published tables are. At a low
@@ -33,7 +35,8 @@
 - Brightness is in photons/cm²/s above the atmosphere.
 - The `background` column, the seconds, the transmission and the area are taken as exact, so no
   systematic uncertainty enters a limit.
-- A file needn't end with a line break.
+- A line ends with LF or CR LF, so a lone CR between quotes is part of its cell. A file needn't end
+  with a line break.
 - A segment with a transmission of 0 is used like any other. It adds its counts and background, but
   no exposure.
 - A target with a limit gets a caution for each used segment with a transmission of exactly 0, in

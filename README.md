@@ -50,6 +50,12 @@ In a segment that's left out, `seconds`, `counts`, `background` and `transmissio
 hold any text, quoted where CSV needs it. With bad health, so may the altitude, as in
 `Cyg X-1,dropout,,bad,,,,`. A missing or invalid measurement in a usable segment refuses the file.
 
+These slips would give wrong limits, so each refuses the file too, and the message gives its line:
+
+- **A quoted cell that runs past the end of its line,** as a ditto mark (`"`) does. That goes for the
+  header, extra columns and every cell of a left-out row, and for a real note on two lines. Quotes
+  within one line are fine, as in `"a 5"" drift, then steady"`.
+
 Brightness is the signal divided by the area and by the sum of `seconds` × `transmission`. A target
 can have up to a million counted photons, and as many of background. A faint one takes about a tenth
 of a second, and the largest about a minute.

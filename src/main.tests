@@ -28,6 +28,10 @@ fn refused(exit_code: Int, message: Str) -> CommandResult {
   CommandResult { exit_code, stderr: "faint: {message}\n" }
 }
 
+fn refused_for_open_quote(line: Int) -> CommandResult {
+  refused(1, "a quote isn't closed, on line {line}")
+}
+
 test "the example flight, from a file or from standard input" with scenarios {
   with_tool(() => {
     expected = CommandResult { stdout: flight_report.utf8_lossy() }
@@ -196,10 +200,13 @@ test "a limit under half the sensitivity gets a caution, and exactly half doesn'
 
 test "a name can't put its own lines or colors in the report" with scenarios {
   with_tool(() => {
-    blocks = blocks_for("\"A\nB\x1b[31m\",\"s\n1\",20,good,600,7,4,0.8")
-    expect blocks.lines().size == 4 and not blocks.contains("\x1b")
-    cautioned = blocks_for("A,s1,38,good,600,1,0,0.8\nA,\"s\n2\x1b[31m\",38,good,600,0,0,0")
-    expect cautioned.lines().size == 7 and not cautioned.contains("\x1b")
+    expect run_on("\"A\nB\x1b[31m\",\"s\n1\",20,good,600,7,4,0.8") == refused_for_open_quote(2)
+    blocks = blocks_for("\"A\rB\x1b[31m\",\"s\r1\",20,good,600,7,4,0.8")
+    expect blocks.lines().size == 4 and not blocks.contains("\x1b") and not blocks.has('\r')
+    cautioned = blocks_for("A,s1,38,good,600,1,0,0.8\nA,\"s\r2\x1b[31m\",38,good,600,0,0,0")
+    expect cautioned.lines().size == 7
+      and not cautioned.contains("\x1b")
+      and not cautioned.has('\r')
   })
 }
 
@@ -296,22 +303,26 @@ fn Cell.typed(self) -> Text {
   }
 }
 
-test "nothing that a left-out segment measured changes a byte of the output" (
+test "nothing that a left-out segment measured changes the output, if it stays on its line" (
   observations: Flight,
   other_cells: [[Cell; 4]; 5],
 ) with scenarios {
   set_time_limit(120s)
-  var seen = "", imagined = ""
+  var seen = "", imagined = List<Text>()
   for index, observation in observations {
     own = observation.measured()
     other = other_cells[index].map(cell => cell.typed()).join(",")
     seen.add(observation.row(index, own))
-    imagined.add(observation.row(index, if observation.is_usable() { own } else { other }))
+    imagined.push(observation.row(index, if observation.is_usable() { own } else { other }))
   }
 
   with_tool(() => {
     outcome = run_on(seen)
-    expect outcome.exit_code == 0 and run_on(imagined) == outcome
+    expect outcome.exit_code == 0
+    expect run_on(imagined.join("")) == match imagined.find_where(row => row.count("\n") > 1) {
+      some(index) => refused_for_open_quote(index + 2)
+      none => outcome
+    }
   })
 }
 
@@ -960,10 +971,6 @@ test "aliases, in either order, do what editing the log would, and list the othe
     expect run_command("{alias_options(sample_aliases.reversed())} {options}", input: logged)
       == aliased
   })
-}
-
-fn refused_for_open_quote(line: Int) -> CommandResult {
-  refused(1, "a quote isn't closed, on line {line}")
 }
 
 test "ditto marks refuse the file, and don't swallow the segments between them" with scenarios {

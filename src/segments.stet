@@ -194,9 +194,11 @@ fn read_rows(text: Str, min_km: Kilometers, mode: Mode) -> List<(Int, Segment)> 
       :need_input => {}
       :invalid(kind) => fail csv.ParseError { line: reader.error_line(), kind }
     }
+
+    // A row ends with its line, or a stray quote would take the next segments into its cell.
+    if reader.end() is :invalid(kind) { fail csv.ParseError { line: reader.error_line(), kind } }
   }
 
-  if reader.end() is :invalid(kind) { fail csv.ParseError { line: reader.error_line(), kind } }
   rows
 }
 

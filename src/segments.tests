@@ -200,8 +200,8 @@ test "broken CSV is refused at its own line, even after good rows" {
     ("A,s2,38,good,600,7,4,0.8\r", :bare_cr),
   )
 
-  expect refusal("{header}\"B\r\nC\",s1,38,good,600,7,4,0.8\n\n{row}")
-    == "{csv.ParseError { line: 5, kind }}"
+  expect refusal("{header}\"B, C\",s1,38,good,600,7,4,0.8\r\n\n{row}")
+    == "{csv.ParseError { line: 4, kind }}"
 }
 
 test "spaces around a quoted cell are ignored too" {
