@@ -995,3 +995,16 @@ test "ditto marks refuse the file, and don't swallow the segments between them" 
     expect run_command(method, input: input) == refused_for_open_quote(3)
   })
 }
+
+fn refused_as_too_high(line: Int) -> CommandResult {
+  refused(1, "altitude_km: has to be at most 60 km, on line {line}")
+}
+
+test "altitudes in metres refuse the file, and so does one that's just over 60 km" with scenarios {
+  with_tool(() => {
+    expect run_on("A,ascent,12000,good,100,30,4,0.1\nA,b,38000,good,100,4,4,0.8\n")
+      == refused_as_too_high(2)
+    expect run_nodding("A,a,on,60,good,1000,7,0.8\nA,b,off,60.001,good,1000,4,\n")
+      == refused_as_too_high(3)
+  })
+}
