@@ -228,6 +228,11 @@ fn read_segment(reader: csv.LineReader, min_km: Kilometers, mode: Mode) -> Segme
     }
   }
 
+  // A segment is only used at an altitude that passes the cut, and that a balloon can reach.
+  claim if succeeds and result.status is :usable(_) {
+    last csv.LineReader.decode<Altitude> returned logged and min_km <= logged.altitude_km <= 60.0
+  }
+
   entry = reader.decode<Entry>(trimmed)
   conditions: Conditions = match entry.health {
     :good => :good(reader.decode<Altitude>(trimmed).altitude_km)

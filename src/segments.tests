@@ -4,8 +4,8 @@ const no_aliases = aliases.parse([]) catch _ { panic("an empty list is valid") }
 
 fn segments_in(text: Str) -> List<Segment> { parse(text, 35.0, :staring, no_aliases) }
 
-fn refusal(text: Str, mode: Mode = :staring) -> Text {
-  _ = parse(text, 35.0, mode, no_aliases) catch e { return "{e}" }
+fn refusal(text: Str, mode: Mode = :staring, min_km: Kilometers = 35.0) -> Text {
+  _ = parse(text, min_km, mode, no_aliases) catch e { return "{e}" }
   "accepted"
 }
 
@@ -309,5 +309,27 @@ test "each line that isn't empty is one segment, unless a quote is left open on 
   match left_open.first() {
     some(number) => expect refusal(text) == "a quote isn't closed, on line {number}"
     none => expect segments_in(text).map(segment => segment.name) == filled
+  }
+}
+
+// A file with these columns can be read in either mode.
+const pointing_header = "pointing,{header}"
+
+test "an altitude refuses the file exactly when it's over 60 km with good health" (
+  drawn_km: Kilometers,
+  drawn_min_km: Kilometers,
+  health: Health,
+  mode: Mode,
+) {
+  text = "{pointing_header}on,{sample_row}\non,A,s2,?,{health.name},600,7,4,0.8"
+  for km in [drawn_km, 60.0, 60.0000000000001, 12_000.0, 38_000.0] {
+    for min_km in [drawn_min_km, 35.0, 35_000.0] {
+      expect refusal(text.replace("?", "{km}"), mode, min_km)
+        == if health == :good and km > 60.0 {
+          "altitude_km: has to be at most 60 km, on line 3"
+        } else {
+          "accepted"
+        }
+    }
   }
 }
