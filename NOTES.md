@@ -26,6 +26,7 @@
 12. In a report, aliases never change the block of a target that none of them names.
 13. The order of the aliases never changes a report.
 14. When there's a report, every line after the header that isn't empty is exactly one segment.
+15. No segment over 60 km is ever used.
 
 ## Other rules
 - Upper limits aren't smoothed over the background, as a few in the published tables are. At a low

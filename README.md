@@ -55,6 +55,8 @@ These slips would give wrong limits, so each refuses the file too, and the messa
 - **A quoted cell that runs past the end of its line,** as a ditto mark (`"`) does. That goes for the
   header, extra columns and every cell of a left-out row, and for a real note on two lines. Quotes
   within one line are fine, as in `"a 5"" drift, then steady"`.
+- **An `altitude_km` over 60 with good health,** as when it's in metres, whatever `--min-altitude`
+  is. Exactly 60 is allowed.
 
 Brightness is the signal divided by the area and by the sum of `seconds` × `transmission`. A target
 can have up to a million counted photons, and as many of background. A faint one takes about a tenth

@@ -3,6 +3,9 @@ import csv
 import ./aliases { Aliases }
 import ./names { Name, as_seen }
 
+// No balloon flies higher, so a larger altitude is a slip, such as one in metres.
+const max_altitude_km = 60.0
+
 type Health = good | bad
 type Pointing = on | off
 
@@ -93,7 +96,11 @@ Light is csv.Csv
 
 const trimmed = csv.RecordOptions { trim_cells: true }
 
-pub type Problem = no_segments | repeated_column(Text) | repeated(line: Int, earlier_line: Int)
+pub type Problem =
+  | no_segments
+  | repeated_column(Text)
+  | repeated(line: Int, earlier_line: Int)
+  | too_high(line: Int)
 
 Problem is Shown {
   fn text(self) -> LogLine {
@@ -101,6 +108,7 @@ Problem is Shown {
       :no_segments => "there are no segments"
       :repeated_column(column) => "two columns are named {column}"
       :repeated(line, earlier_line) => "line {line} repeats the segment on line {earlier_line}"
+      :too_high(line) => "altitude_km: has to be at most {max_altitude_km} km, on line {line}"
     }
   }
 }
@@ -238,6 +246,8 @@ fn read_segment(reader: csv.LineReader, min_km: Kilometers, mode: Mode) -> Segme
     :good => :good(reader.decode<Altitude>(trimmed).altitude_km)
     :bad => :bad(some(reader.decode<Altitude>(trimmed).altitude_km) catch _ { none })
   }
+
+  if conditions is :good(km) and km > max_altitude_km { fail Problem.too_high(reader.line) }
 
   status: Status = match exclusion(conditions, min_km) {
     none => :usable(read_measurements(reader, mode))

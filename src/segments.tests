@@ -40,8 +40,15 @@ test "other counts never change which segments are used" (
   var seen = "{header}{sample_row}\n", imagined = "{header}{sample_row}\n"
   for index, (is_crab, health, altitude, counts, other_counts) in rows {
     target = if is_crab { "Crab" } else { "Vela" }
-    seen.add("{target},{index},{altitude},{health.name},100,{counts},1.5,0.5\n")
-    imagined.add("{target},{index},{altitude},{health.name},100,{other_counts},1.5,0.5\n")
+    row = "{target},{index},{altitude},{health.name},100,{counts},1.5,0.5\n"
+    other_row = "{target},{index},{altitude},{health.name},100,{other_counts},1.5,0.5\n"
+    if health == :good and altitude > 60 {
+      expect segments_in(seen + row) fails Problem.too_high(_)
+      expect refusal(imagined + other_row) == refusal(seen + row)
+    } else {
+      seen.add(row)
+      imagined.add(other_row)
+    }
   }
 
   expect usable_names(seen) == usable_names(imagined)
