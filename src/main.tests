@@ -1008,3 +1008,19 @@ test "altitudes in metres refuse the file, and so does one that's just over 60 k
       == refused_as_too_high(3)
   })
 }
+
+test "blank sky refuses the file if --measure-background is forgotten" with scenarios {
+  input = """
+    target,segment,altitude_km,health,seconds,counts,background,transmission,pointing
+    A,a,38,good,1000,15,4,0.8,on
+    A,b,38,good,3000,12,12,0.8,off
+
+    """
+
+  with_tool(() => {
+    expect run_command(method, input: input)
+      == refused(1, "pointing: is off, which needs --measure-background, on line 3")
+    expect blocks_in(run_command("{method} --measure-background", input: input))
+      .contains("1.171e-4 to 4.669e-4")
+  })
+}
