@@ -172,13 +172,13 @@ table Padding | text: Str {
 const sample_row = "A,s1,38,good,600,7,4,0.8"
 
 // Returns the sample row's file, with more columns put in at these places.
-fn with_columns(added: [(u8, Text)]) -> Text {
+fn with_columns(added: [(u8, Text)], cell: Str = "1") -> Text {
   var headings = header.trim().split(',').map(heading => "{heading}")
   var cells = sample_row.split(',').list()
   for (place, heading) in added {
     at = Int(place) % (cells.size + 1)
     headings.insert(at, heading)
-    cells.insert(at, "1")
+    cells.insert(at, cell)
   }
 
   "{headings.join(",")}\n{cells.join(",")}\n"
@@ -338,5 +338,40 @@ test "an altitude refuses the file exactly when it's over 60 km with good health
           "accepted"
         }
     }
+  }
+}
+
+table PointingCell | typed: Str  | means: Pointing? {
+  on               | "on"        | :on
+  off              | "off"       | :off
+  padded_off       | " off\t"    | :off
+  quoted_off       | ` " off " ` | :off
+  empty            | ""          | none
+  capitals         | "OFF"       | none
+  longer           | "offset"    | none
+  two_words        | "off axis"  | none
+}
+
+test "a segment that's marked off is never read as time on source, in either mode" (
+  place: u8,
+  padding: Padding,
+) {
+  text = with_columns([(place, "{padding.text}pointing{padding.text}")], "?")
+  for cell in PointingCell.all {
+    usable = text.replace("?", cell.typed)
+    if cell.means == :off {
+      expect refusal(usable) == "pointing: is off, which needs --measure-background, on line 2"
+    } else {
+      expect segments_in(usable) == segments_in(header + sample_row)
+    }
+
+    match cell.means {
+      some(:on) => expect nodding_statuses(usable) is [:usable(:on(_, _))]
+      some(:off) => expect nodding_statuses(usable) is [:usable(:off(_))]
+      none => expect refusal(usable, :nodding).starts_with("pointing: must be one of")
+    }
+
+    expect segments_in(usable.replace("38", "34"))[0].status == :left_out(:too_low)
+    expect segments_in(usable.replace("good", "bad"))[0].status == :left_out(:unhealthy)
   }
 }
