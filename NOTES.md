@@ -22,7 +22,8 @@
 9. A caution changes nothing else in the report, and no exit status.
 10. With a measured background, whatever its steady rate, an empty field gets a lower limit above 0
     no more often than the confidence allows.
-11. No off-source photon counts as signal, and no off-source second as exposure.
+11. No off-source photon counts as signal, and no off-source second as exposure. With or without
+    `--measure-background`, no segment that's marked `off` counts as time on source.
 12. In a report, aliases never change the block of a target that none of them names.
 13. The order of the aliases never changes a report.
 14. When there's a report, every line after the header that isn't empty is exactly one segment.
@@ -75,8 +76,8 @@ on over the seconds off:
 - The chance of k background photons on source is (M+k)! / (M! k!) × R^k / (1+R)^(M+k+1).
 - A count ranks by its chance at a strength, over its greatest chance at any tested strength. Those
   that tie for first place are all accepted. The tested strengths are those of a background of M×R.
-- `background` is an extra column, as `pointing` is without the option. The `transmission` column
-  has to be there, even if every segment is off source.
+- `background` is an extra column. The `transmission` column has to be there, even if every segment
+  is off source.
 - Seconds and altitudes are added, divided and compared as the decimals that were typed, to 15
   digits, so 0.03 s off is exactly a tenth of 0.1 s and 0.2 s on, and is enough. Printing a time,
   M×R or a mean altitude rounds a half away from 0.

@@ -57,6 +57,9 @@ These slips would give wrong limits, so each refuses the file too, and the messa
   within one line are fine, as in `"a 5"" drift, then steady"`.
 - **An `altitude_km` over 60 with good health,** as when it's in metres, whatever `--min-altitude`
   is. Exactly 60 is allowed.
+- **A usable segment whose `pointing` is `off`, without `--measure-background`.** Spaces around it
+  don't count. That column isn't needed then, and any other text in it is ignored, even `OFF`. So is
+  a left-out segment's. Two `pointing` columns refuse the file with or without the option.
 
 Brightness is the signal divided by the area and by the sum of `seconds` × `transmission`. A target
 can have up to a million counted photons, and as many of background. A faint one takes about a tenth

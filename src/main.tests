@@ -620,7 +620,7 @@ test "a measured background takes the confidence, and ignores the file's own" wi
   })
 }
 
-test "without the option, a pointing column changes nothing" with scenarios {
+test "without the option, a pointing other than off changes nothing" with scenarios {
   with_tool(() => {
     row = "Cyg X-1,a,38,good,7200,7,4,0.8"
     outcome = run_command(method, input: "pointing,{header}north,{row}")
@@ -1022,5 +1022,30 @@ test "blank sky refuses the file if --measure-background is forgotten" with scen
       == refused(1, "pointing: is off, which needs --measure-background, on line 3")
     expect blocks_in(run_command("{method} --measure-background", input: input))
       .contains("1.171e-4 to 4.669e-4")
+  })
+}
+
+test "closed quotes, 60 km, a bad altitude and a left-out off refuse nothing" with scenarios {
+  lines = [
+    `target,segment,altitude_km,health,seconds,counts,background,transmission,pointing,note`,
+    `A,ascent,31,good,900,11,9,0.5,off,`,
+    `A,a,60,good,1000,3,2,0.8,on,"a 5"" drift, then steady"`,
+    `A,dropout,9999,bad,,,,,off,`,
+    `A,b,38,good,1000,2,1,0.8,offset,""""`,
+    `A,c,38,good,1000,2,1,0.8,,`,
+  ]
+
+  with_tool(() => {
+    expect blocks_in(run_command(method, input: lines.join("\n"))) == """
+      A
+        segments     3 of 5 used
+        left out     ascent (too low)
+        left out     dropout (bad instrument health)
+        photons      7 counted, 4 expected from background
+        signal       at most 8.535 photons
+        brightness   at most 7.113e-5 photons/cm²/s
+        sensitivity  4.017e-5 photons/cm²/s (4.82 photons)
+
+      """
   })
 }

@@ -85,6 +85,9 @@ data Altitude { altitude_km: Kilometers }
 data Aim { pointing: Pointing }
 data Light { transmission: Share }
 
+// A staring telescope's file needn't have this column, and may put any text in it.
+data Mark { pointing: Text? }
+
 StaringColumns is csv.Csv
 NoddingColumns is csv.Csv
 Entry is csv.Csv
@@ -93,22 +96,27 @@ Measurements is csv.Csv
 Aim is csv.Csv
 Dwell is csv.Csv
 Light is csv.Csv
+Mark is csv.Csv
 
 const trimmed = csv.RecordOptions { trim_cells: true }
 
 pub type Problem =
   | no_segments
   | repeated_column(Text)
+  | repeated_pointing(line: Int)
   | repeated(line: Int, earlier_line: Int)
   | too_high(line: Int)
+  | off_source(line: Int)
 
 Problem is Shown {
   fn text(self) -> LogLine {
     match self {
       :no_segments => "there are no segments"
       :repeated_column(column) => "two columns are named {column}"
+      :repeated_pointing(line) => "two columns are named pointing, on line {line}"
       :repeated(line, earlier_line) => "line {line} repeats the segment on line {earlier_line}"
       :too_high(line) => "altitude_km: has to be at most {max_altitude_km} km, on line {line}"
+      :off_source(line) => "pointing: is off, which needs --measure-background, on line {line}"
     }
   }
 }
@@ -179,15 +187,17 @@ fn read_rows(text: Str, min_km: Kilometers, mode: Mode) -> List<(Int, Segment)> 
     every at, call in read_segment.calls { identical(call.result, result[at].1) }
   }
 
-  // Extra columns may share a name. `check_columns` sees that the others don't.
+  // Extra columns may share a name. The others are checked at the first row.
   var reader = csv.named_line_reader_with(csv.Options {
     leniency: csv.Leniency { trim_around_quotes: true },
     header_rules: csv.HeaderRules { duplicate_names: :first },
     max_row_bytes: text.size + 1,  // no limit, since it's all in memory already
   })
 
-  var rows = List<(Int, Segment)>()
+  var rows = List<(Int, Segment)>(), header_line = 0
   for line in text.split_inclusive('\n') {
+    if reader.names.is_empty() { header_line += 1 }  // Empty lines may come before it.
+
     match reader.add_line(line) {
       :row => {
         if rows.is_empty() {
@@ -195,6 +205,9 @@ fn read_rows(text: Str, min_km: Kilometers, mode: Mode) -> List<(Int, Segment)> 
             :staring => check_columns<StaringColumns>(reader)
             :nodding => check_columns<NoddingColumns>(reader)
           }
+
+          // Even where this column isn't needed, a second one could hide an `off`.
+          if is_repeated("pointing", reader.names) { fail Problem.repeated_pointing(header_line) }
         }
 
         rows.push((reader.line, read_segment(reader, min_km, mode)))
@@ -225,6 +238,7 @@ fn read_segment(reader: csv.LineReader, min_km: Kilometers, mode: Mode) -> Segme
   claim before csv.LineReader.decode<Aim>(_, _) { last exclusion returned none }
   claim before csv.LineReader.decode<Dwell>(_, _) { last exclusion returned none }
   claim before csv.LineReader.decode<Light>(_, _) { last exclusion returned none }
+  claim before csv.LineReader.decode<Mark>(_, _) { last exclusion returned none }
   claim if exclusion returned some(_) { succeeds }
 
   // Only the rule leaves a segment out, and any other has the measurements that were read.
@@ -270,7 +284,17 @@ fn read_measurements(reader: csv.LineReader, mode: Mode) -> Reading {
     }
   }
 
-  if mode == :staring { return :staring(reader.decode<Measurements>(trimmed)) }
+  // Blank sky is never taken for a stare at the target.
+  claim if succeeds and result is :staring(_) {
+    last csv.LineReader.decode<Mark> returned mark and mark.pointing != "off"
+  }
+
+  if mode == :staring {
+    mark = reader.decode<Mark>(csv.RecordOptions { ..trimmed, allow_missing: ["pointing"] })
+    if mark.pointing == "off" { fail Problem.off_source(reader.line) }
+    return :staring(reader.decode<Measurements>(trimmed))
+  }
+
   aim = reader.decode<Aim>(trimmed)
   dwell = reader.decode<Dwell>(trimmed)
   match aim.pointing {
@@ -307,10 +331,12 @@ fn exclusion(conditions: Conditions, min_km: Kilometers) -> Exclusion? {
 
 fn check_columns<Columns: csv.Csv + Owned>(reader: csv.LineReader) {
   for column in csv.column_names<Columns>() {
-    if reader.names.count(heading => heading.trim() == column) > 1 {
-      fail Problem.repeated_column(column)
-    }
+    if is_repeated(column, reader.names) { fail Problem.repeated_column(column) }
   }
 
   _ = reader.decode<Columns>(trimmed)  // This fails if one is missing.
+}
+
+fn is_repeated(column: Str, headings: [Text]) -> Bool {
+  headings.count(heading => heading.trim() == column) > 1
 }

@@ -266,12 +266,17 @@ test "a nodding flight needs each of its columns once, even if every segment is 
   }
 }
 
-test "each mode takes the other's column as an extra one" {
+test "a nodding flight takes background as an extra column" {
   row = "A,a,on,38,good,600,7,0.8"
   expect nodding_statuses("{nodding_header.trim()},background,background\n{row},unknown,-1")
     == nodding_statuses(nodding_header + row)
-  expect segments_in("{header.trim()},pointing,pointing\n{sample_row},off,north")
-    == segments_in(header + sample_row)
+}
+
+test "a staring flight can't have two pointing columns, even if every segment is left out" {
+  (above, line) = each(("", 1), ("\n\r\n", 3))
+  row = each("{sample_row},off,north", "{sample_row},on,off", "A,s1,,bad,,,,,,")
+  expect refusal("{above}{header.trim()},pointing, pointing\n\n{row}")
+    == "two columns are named pointing, on line {line}"
 }
 
 // What someone may type in a cell that can hold any text.
@@ -368,10 +373,14 @@ test "a segment that's marked off is never read as time on source, in either mod
     match cell.means {
       some(:on) => expect nodding_statuses(usable) is [:usable(:on(_, _))]
       some(:off) => expect nodding_statuses(usable) is [:usable(:off(_))]
-      none => expect refusal(usable, :nodding).starts_with("pointing: must be one of")
+      none => expect refusal(usable, :nodding).ends_with("allowed values (on, off), on line 2")
     }
 
     expect segments_in(usable.replace("38", "34"))[0].status == :left_out(:too_low)
     expect segments_in(usable.replace("good", "bad"))[0].status == :left_out(:unhealthy)
   }
+}
+
+test "an off segment is refused for the missing option, and not for its empty cells" {
+  expect segments_in(pointing_header + "off,A,s1,38,good,600,7,,") fails Problem.off_source(2)
 }
