@@ -1049,3 +1049,37 @@ test "closed quotes, 60 km, a bad altitude and a left-out off refuse nothing" wi
       """
   })
 }
+
+fn run_at(confidence: Str, rows: Str) -> CommandResult {
+  run_command("{method} --confidence {confidence}", input: header + rows)
+}
+
+test "a pasted confidence of one sigma or five is rounded up to 15 places" with scenarios {
+  row = "A,a,38,good,100,7,4,0.8\n"
+  with_tool(() => {
+    one_sigma = run_at("0.6826894921370859", row)
+    expect blocks_in(one_sigma) == """
+      A
+        segments     1 of 1 used
+        photons      7 counted, 4 expected from background
+        signal       0.805 to 6.305 photons
+        brightness   2.012e-4 to 1.577e-3 photons/cm²/s
+        sensitivity  7.284e-4 photons/cm²/s (2.91 photons)
+
+      """
+
+    five_sigma = run_at("0.9999994266968562", row)
+    expect blocks_in(five_sigma) == """
+      A
+        segments     1 of 1 used
+        photons      7 counted, 4 expected from background
+        signal       at most 26.205 photons
+        brightness   at most 6.552e-3 photons/cm²/s
+        sensitivity  5.078e-3 photons/cm²/s (20.31 photons)
+
+      """
+
+    expect one_sigma.stdout.starts_with("Feldman-Cousins limits at 68.2689492137086% confidence,")
+    expect five_sigma.stdout.starts_with("Feldman-Cousins limits at 99.9999426696857% confidence,")
+  })
+}
