@@ -1083,3 +1083,25 @@ test "a pasted confidence of one sigma or five is rounded up to 15 places" with 
     expect five_sigma.stdout.starts_with("Feldman-Cousins limits at 99.9999426696857% confidence,")
   })
 }
+
+test "a confidence with more places acts as the next one up that has 15" (
+  next_up: Confidence,
+  zeros: u8,
+  last_digits: u64,
+) with scenarios {
+  below = next_up.units - 1
+  extra = "{"0".repeat(zeros)}{last_digits}1"
+  spellings = [
+    "0.{below.zero_pad(15)}{extra}",
+    "+.{below.zero_pad(15)}{extra}00",
+    "{below}.{extra}e-15",
+    "{next_up}{"0".repeat(zeros)}",
+  ]
+
+  row = "A,dropout,,bad,,,,"
+  with_tool(() => {
+    expected = run_at("{next_up}", row)
+    expect expected.stdout.contains(" {(next_up * 100).text().without_trailing_zeros()}% ")
+    for typed in spellings { expect run_at(typed, row) == expected }
+  })
+}
