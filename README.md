@@ -33,8 +33,10 @@ prints
       sensitivity  2.528e-5 photons/cm²/s (4.07 photons)
 
 Choose the options before you look at the counts. `--area` is the effective area in cm²,
-`--min-altitude` is in km, and `--confidence` is 0.9 unless you give it, up to 0.9999999. With no
-file, it reads standard input. The input is CSV with these columns, in any order:
+`--min-altitude` is in km, and `--confidence` is 0.9 unless you give it, up to 0.9999999. A
+confidence with over 15 decimal places is rounded up to 15, in the heading too, so
+0.9999994266968562 is taken as 0.999999426696857. With no file, it reads standard input. The input
+is CSV with these columns, in any order:
 
 | Column | Meaning |
 |-|-|

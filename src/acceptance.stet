@@ -4,8 +4,7 @@ import ./poisson { Distribution, OffSource, Probability, whole_part }
 import ./strengths { Expected, Hypothesis, Signal }
 
 // The highest is a little over five sigma, and leaves room for probabilities being rounded down.
-pub type Confidence = Probability
-  where 0 < it <= 0.9999999, "has to be above 0 and at most 0.9999999, as in 0.9 for 90%"
+pub type Confidence = Probability where 0 < it <= 0.9999999
 
 pub type Background = known(Expected) | measured(OffSource)
 

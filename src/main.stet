@@ -5,10 +5,10 @@
 import cli
 import io
 import system
-import ./acceptance { Confidence }
 import ./aliases
 import ./report { Method }
 import ./segments { Kilometers }
+import ./typed_confidence
 
 type Area = F64 where 0.0 < it <= F64.max_value(), "has to be above 0"
 
@@ -20,7 +20,7 @@ data Options {
   file: cli.File?,
   area: Area,                // the telescope's effective area, in cm²
   min_altitude: Kilometers,  // leave out segments below this altitude
-  confidence: Confidence?,   // the confidence level (0.9 by default)
+  confidence: Text?,         // the confidence level (0.9 by default)
   measure_background: Bool,  // take the background from the segments that point off source
   aliases: List<Text>,       // count target OTHER as part of target NAME
 }
@@ -46,12 +46,15 @@ fn run(options: Options) {
   }
 
   claim before report.write(given, method) {
-    last segments.parse returned parsed and identical(given, parsed) and identical(method, Method {
-      min_altitude_km: options.min_altitude,
-      area_cm2: options.area,
-      confidence: options.confidence else 0.9,
-      mode: if options.measure_background { :nodding } else { :staring },
-    })
+    last segments.parse returned parsed
+      and identical(given, parsed)
+      and typed_confidence.parse(options.confidence else "0.9") returns confidence
+      and identical(method, Method {
+        min_altitude_km: options.min_altitude,
+        area_cm2: options.area,
+        confidence,
+        mode: if options.measure_background { :nodding } else { :staring },
+      })
   }
 
   claim if succeeds {
@@ -63,6 +66,10 @@ fn run(options: Options) {
   // A wrong alias is refused whatever the file holds.
   claim if aliases.parse failed _ {
     fails :bad_option(_) and io.reader_or_stdin never called and io.with_stdout never called
+  }
+
+  confidence = typed_confidence.parse(options.confidence else "0.9") catch e {
+    fail Failure.bad_option("--confidence: {e.reason} (see --help)")
   }
 
   known_as = aliases.parse(options.aliases) catch e {
@@ -77,7 +84,7 @@ fn run(options: Options) {
   method = Method {
     min_altitude_km: options.min_altitude,
     area_cm2: options.area,
-    confidence: options.confidence else 0.9,
+    confidence,
     mode: if options.measure_background { :nodding } else { :staring },
   }
 

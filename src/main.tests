@@ -3,6 +3,7 @@ import csv
 import shlex
 import server/scenarios { CommandResult, run_command, start_command }
 import ./model
+import ./acceptance
 
 const flight: [u8] = embed "../examples/flight.csv"
 const flight_report: [u8] = embed "../examples/flight.txt"
@@ -1085,7 +1086,7 @@ test "a pasted confidence of one sigma or five is rounded up to 15 places" with 
 }
 
 test "a confidence with more places acts as the next one up that has 15" (
-  next_up: Confidence,
+  next_up: acceptance.Confidence,
   zeros: u8,
   last_digits: u64,
 ) with scenarios {
