@@ -126,9 +126,21 @@ one with equal times takes about a quarter of a second, and the largest about tw
 Whatever its steady background rate, an empty field gets a lower limit above 0 no more often than
 the confidence allows: one flight in ten at 90%. But the method has two limits.
 
-- It assumes the same mean background rate on and off source.
-- Its coverage of a real source is approximate. At 90%, it dips to about 85% for 1.8 photons over a
-  true background of 0.1, with twice as long on source as off.
+**It assumes the same mean background rate on and off source.** So joining nights, by an alias or
+under one name, can make a false detection if they differ both in background rate and in their share
+of time off source. Say that one night has 30 photons in 3000 s on and 10 in 1000 s off, and another
+has 2 in 1000 s on and 6 in 3000 s off. Neither has an excess, but together they give
+"4.790 to 27.580 photons". Keep that share the same every night, or keep such nights apart.
+
+**It can cover a real source less often than the confidence says.** These are the lowest coverages
+that have been found, with no promise that they're the lowest. Each is over a true background of
+0.01 photons.
+
+| Confidence | Source | Time on source | Coverage |
+|-|-|-|-|
+| 68.27% | 0.78 photons | ten times as long as off | 54.6% |
+| 90% | 1.75 photons | twice as long as off | 82.8% |
+| 99% | 3.91 photons | ten times as long as off | 98.0% |
 
 ## One source with several names
 If one night's log says `Crab` and the next says `Tau X-1`, give `--alias "Tau X-1=Crab"`. The two
@@ -150,8 +162,9 @@ The block is headed NAME, and stands where the first of its names appears. It st
 `also called` row for each other name that the file has, even if only in left-out segments. Those
 rows, the `left out` rows and the cautions about no light keep the file's order.
 
-The bounds apply to the whole target, and off segments under any of its names serve all of it. It
-still can't list the same segment twice, so `Crab,a` and `Tau X-1,a` refuse the file.
+The bounds apply to the whole target, and off segments under any of its names serve all of it, so
+heed the warning above about joining nights. It still can't list the same segment twice, so `Crab,a`
+and `Tau X-1,a` refuse the file.
 
 The program exits with 2 if an alias doesn't have exactly one `=` or has a blank side, if two have
 the same OTHER, or if a name is both an OTHER and a NAME.

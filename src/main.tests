@@ -1106,3 +1106,18 @@ test "a confidence with more places acts as the next one up that has 15" (
     for typed in spellings { expect run_at(typed, row) == expected }
   })
 }
+
+test "joining two nights with no excess can make a detection, as README.md warns" with scenarios {
+  rows = """
+    Crab,a,on,38,good,3000,30,0.8
+    Crab,b,off,38,good,1000,10,
+    Tau X-1,c,on,38,good,1000,2,0.8
+    Tau X-1,d,off,38,good,3000,6,
+    """
+
+  with_tool(() => {
+    expect nodding_blocks_for(rows).count("signal       at most") == 2
+    expect blocks_in(run_aliased_nodding(["Tau X-1=Crab"], rows))
+      .contains("4.790 to 27.580 photons")
+  })
+}
