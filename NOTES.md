@@ -1,11 +1,5 @@
 # Notes
 
-## Open questions
-- May two of a target's names each have a segment with the same name, as in `Crab,a` and `Tau X-1,a`
-  with `--alias "Tau X-1=Crab"`? For now that refuses the file as a repeated segment. It may be one
-  observation that was logged under both names, and counting it twice would break rule 2. But so a
-  log that numbers each name's segments from 1 still has to be edited.
-
 ## Rules that must always hold
 1. A segment is accepted by its altitude and instrument health alone, never by its photon count.
 2. Every usable segment counts once toward its own target, and no other segment counts at all.

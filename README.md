@@ -164,7 +164,7 @@ rows, the `left out` rows and the cautions about no light keep the file's order.
 
 The bounds apply to the whole target, and off segments under any of its names serve all of it, so
 heed the warning above about joining nights. It still can't list the same segment twice, so `Crab,a`
-and `Tau X-1,a` refuse the file.
+and `Tau X-1,a` refuse the file, even if both rows are left out.
 
 The program exits with 2 if an alias doesn't have exactly one `=` or has a blank side, if two have
 the same OTHER, or if a name is both an OTHER and a NAME.

@@ -862,6 +862,8 @@ test "a segment can't be counted twice by listing it under two names" with scena
         == refused(1, "line 3 repeats the segment on line 2")
     }
 
+    expect run_aliased(given, "Crab,ascent,3,good,,,,\nTau X-1,ascent,3,good,,,,")
+      == refused(1, "line 3 repeats the segment on line 2")
     expect run_aliased(given, first + "Vela,a,,bad,,,,").exit_code == 0
   })
 }
