@@ -56,6 +56,10 @@
 - One invalid row refuses the whole file. So does a file with no segments, a target with too many
   photons in its usable segments, or an exposure outside 1e-40 to 1e40 cm² s, even one so small that
   it rounds to 0. No limits are printed then.
+- Only a file's first fault is reported, and its columns are judged before any segment. So without
+  `--measure-background`, a log with no `background` column is refused for that, and not for an
+  `off` segment.
+- A confidence's bounds are judged after it's rounded up, so 1e-16 is taken as 1e-15.
 - Targets are reported in the order they first appear, each at the full confidence, with no
   correction for how many there are.
 - Plain spaces and tabs around a cell are ignored. So are extra columns, whatever their names, but a

@@ -54,9 +54,9 @@ hold any text, quoted where CSV needs it. With bad health, so may the altitude, 
 
 These slips would give wrong limits, so each refuses the file too, and the message gives its line:
 
-- **A quoted cell that runs past the end of its line,** as a ditto mark (`"`) does. That goes for the
-  header, extra columns and every cell of a left-out row, and for a real note on two lines. Quotes
-  within one line are fine, as in `"a 5"" drift, then steady"`.
+- **A quoted cell that runs past the end of its line,** as a ditto mark (`"`) does. That goes for
+  the header, extra columns and every cell of a left-out row, and for a real note on two lines.
+  Quotes within one line are fine, as in `"a 5"" drift, then steady"`.
 - **An `altitude_km` over 60 with good health,** as when it's in metres, whatever `--min-altitude`
   is. Exactly 60 is allowed.
 - **A usable segment whose `pointing` is `off`, without `--measure-background`.** Spaces around it
@@ -195,7 +195,7 @@ are only tested:
 
 - Reading each option, turning the file into rows and cells into numbers, and deciding which
   spellings are the same name.
-- That valid input gets a report, and that a target over a bound refuses the whole file.
+- That valid input gets a report, and that a slip or a target over a bound refuses the whole file.
 - That every target's block is printed, in order and under its own name, with each row and number in
   its place, and each limit rounded outward.
 
@@ -204,7 +204,8 @@ Between those steps, this is what's proved:
 - **Segments.** Every row that's read is kept, and no two have the same target and segment names.
   They're sorted into one target for each name. A target's usable segments are exactly its own with
   good health and enough altitude, whatever they measured. Each has the measurements that were read
-  for it, all in range.
+  for it, all in range. None is over 60 km, and none whose `pointing` was read as `off` is taken to
+  be on source.
 - **Aliases.** They're refused exactly when two have the same OTHER, or a name is both an OTHER and
   a NAME. The input isn't opened then. Otherwise a row under an OTHER goes to its NAME, and every
   other row stays with its own target, whatever the order of the aliases. A target's other names are
@@ -274,4 +275,7 @@ Besides what's named above:
   the accepted counts, intervals and sensitivity for faint targets. test/nodding.py checks the built
   program's intervals up to 1,750 photons, and slow/extremes.sh runs it at the bounds. That script
   takes about a quarter of an hour in all.
-- Reading the options, and which rows and options are refused.
+- Reading the options, including the rounding of generated confidences, and which rows and options
+  are refused.
+- That every line after the header that isn't empty is exactly one segment, on generated logs with
+  closed and open quotes.
