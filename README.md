@@ -41,7 +41,7 @@ is CSV with these columns, in any order:
 | Column | Meaning |
 |-|-|
 | `target`, `segment` | Names. A target can't list the same segment twice. |
-| `altitude_km` | A segment below `--min-altitude` is left out. |
+| `altitude_km` | A segment below `--min-altitude` is left out. One exactly at it is used. |
 | `health` | `good` or `bad`. A bad segment is left out. |
 | `seconds` | Live time, above 0. |
 | `counts` | Photons detected. |
@@ -63,9 +63,14 @@ These slips would give wrong limits, so each refuses the file too, and the messa
   don't count. That column isn't needed then, and any other text in it is ignored, even `OFF`. So is
   a left-out segment's. Two `pointing` columns refuse the file with or without the option.
 
-Brightness is the signal divided by the area and by the sum of `seconds` × `transmission`. A target
-can have up to a million counted photons, and as many of background. A faint one takes about a tenth
-of a second, and the largest about a minute.
+Targets are reported in the order they first appear, each at the full confidence, with no correction
+for how many there are. One with no usable segment, or no exposure, gets no limit, and the run still
+succeeds. The `background` column, the seconds, the transmission and the area are taken as exact, so
+no systematic uncertainty enters a limit.
+
+Brightness is in photons/cm²/s above the atmosphere. It's the signal divided by the area and by the
+sum of `seconds` × `transmission`. A target can have up to a million counted photons, and as many of
+background. A faint one takes about a tenth of a second, and the largest about a minute.
 
 It exits with 1 for bad data, 2 for a wrong option or a file that can't be read, and 3 if output was
 lost. A file needn't end with a line break, so one that's cut inside its last number can't be
@@ -171,7 +176,7 @@ the same OTHER, or if a name is both an OTHER and a NAME.
 
 ## Cautions
 Rows labelled `caution` follow a target's sensitivity where its limit could mislead. They change no
-number and no exit status.
+number and no exit status. They come in this order, and a target with no limit gets none.
 
 - `NAME is used, but lets no light through`. That segment has a transmission of 0. It's still used,
   since altitude and health alone decide, but its photons can make a detection. An off segment never
@@ -180,7 +185,8 @@ number and no exit status.
   less than the sensitivity in photons, both as printed. 0 photons over 3 give "at most 0.955",
   though the flight could be expected to reach only 4.42.
 - `mean altitude is 38.5 km on source, but 37.4 km off`. Background changes with altitude, and these
-  differ by more than 1.0 as printed. Each mean is weighted by the usable segments' seconds.
+  differ by more than 1.0 as printed. Each mean is weighted by the usable segments' seconds,
+  including those that let no light through.
 
 ## Comparing with the published tables
 Upper limits aren't smoothed over the background. Feldman and Cousins lengthen a few intervals so

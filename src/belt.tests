@@ -40,7 +40,7 @@ test "intervals agree with the published tables" {
   }
 }
 
-// The paper has 1.08 here, after a smoothing that NOTES.md describes.
+// The paper has 1.08 here, after a smoothing that README.md describes.
 test "fewer photons than background still give a positive upper limit" {
   expect interval(0, :known(3.0), 0.9) == Interval { lower: 0, upper: 0.955 }
   deficit = interval(0, :known(each(0.5, 15.0, 2000.0)), each(0.01, 0.9, 0.9999999))
@@ -84,7 +84,7 @@ test "intervals catch the true signal often enough, even between tested strength
   }
 }
 
-// NOTES.md has an open question about this case.
+// An interval rests on the tested strengths alone, and here they step over a sliver that accepts 4.
 test "a strength that accepts a count beyond its interval is still caught often enough" {
   belt = Belt.new(:known(15.0), 0.9, Counts { first: 0, end: 40 })
   truth = 1.2365

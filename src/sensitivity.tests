@@ -2,7 +2,7 @@ import ./model
 import ./samples { off_source }
 import ./strengths { Expected }
 
-// Table XII of the paper, at 90%. Its figures include the smoothing that NOTES.md describes, which
+// Table XII of the paper, at 90%. Its figures include the smoothing that README.md describes, which
 // lengthens some of the intervals that are averaged.
 const published: List<(Expected, F64)> = [
   (0.0, 2.44),
