@@ -1,9 +1,10 @@
 import sim
 import tasks
+import ./bounds { Count }
 import ./fits { BestFits }
 import ./libm { Libm }
 import ./model
-import ./poisson { Count, OffSource }
+import ./poisson { OffSource }
 import ./samples { off_source }
 import ./strengths { Expected, Photons, Signal }
 

@@ -1,7 +1,8 @@
 import sim
 import tasks
+import ./bounds { Count }
 import ./model
-import ./poisson { Count, whole_part }
+import ./poisson { whole_part }
 import ./samples { off_source }
 import ./strengths { Expected, Photons }
 

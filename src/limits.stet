@@ -1,14 +1,10 @@
 // Works out one target's limits, in photons and in brightness.
 import ./acceptance { Confidence }
 import ./belt { Interval }
+import ./bounds { Exposure, OutOfRange }
 import ./sensitivity { expected_upper_limit }
 import ./strengths { Signal }
 import ./targets { Totals }
-
-// In cm² s. No telescope comes near these bounds, which keep a brightness from overflowing.
-type Exposure = F64 where 1e-40 <= it <= 1e40
-
-pub data ExposureOutOfRange {}
 
 // The upper limit to expect if there's no source.
 pub data Sensitivity { photons: F64, brightness: F64 }
@@ -64,7 +60,7 @@ pub fn Limits.find(totals: Totals, area_cm2: F64, confidence: Confidence) -> Lim
   }
 
   if totals.clear_seconds == 0.0 { return none }
-  exposure = Exposure.of(area_cm2 * totals.clear_seconds) else fail ExposureOutOfRange {}
+  exposure = Exposure.of(area_cm2 * totals.clear_seconds) else fail OutOfRange.exposure
   signal = belt.interval(totals.counts, totals.background, confidence)
   expected = expected_upper_limit(totals.background, confidence)
   Limits {

@@ -1,4 +1,4 @@
-import ./poisson { Count }
+import ./bounds { Count }
 import ./samples { off_source }
 
 fn limits_for(counts: Count, clear_seconds: F64, area_cm2: F64) -> Limits? {
@@ -27,7 +27,7 @@ test "behind an opaque sky there's no limit" { expect limits_for(7, 0.0, 20.0) i
 
 test "an exposure that would overflow or vanish is refused" {
   size = each(1e-200, 1e200, F64.infinity())
-  expect limits_for(7, size, size) fails ExposureOutOfRange {}
+  expect limits_for(7, size, size) fails OutOfRange.exposure
 }
 
 fn nodding_limits(counts: Count) -> Limits {

@@ -1,18 +1,10 @@
 // Adds up a nodding telescope's segments on a target and off it, which measures its background.
 import math
+import ./bounds { Count, OutOfRange, max_on_source, max_photons, max_time_ratio }
 import ./exact { Exact }
-import ./poisson { Count, OffSource, max_photons }
+import ./poisson { OffSource }
 import ./segments { Dwell }
 import ./targets { Target, Totals }
-
-// This bounds the photons counted on source, and those expected there from background.
-const max_on_source = 10_000
-
-pub table Excess | reason: Str {
-  on_source      | "its counts on source add up to over 10,000 photons"
-  off_source     | "its counts off source add up to over a million photons"
-  background     | "over 10,000 photons are expected from its background"
-}
 
 pub table Shortfall | reason: Str {
   no_time_on        | "no time on source"
@@ -73,8 +65,8 @@ pub fn Nods.new(target: Target) -> Nods {
     })))
   }
 
-  on = add_up(on_source(target), max_on_source) else fail Excess.on_source
-  off = add_up(off_source(target), max_photons) else fail Excess.off_source
+  on = add_up(on_source(target), max_on_source) else fail OutOfRange.on_source
+  off = add_up(off_source(target), max_photons) else fail OutOfRange.off_source
   var light = List<F64>()
   for used in target.usable {
     if used.measured is :on(dwell, transmission) { light.push(dwell.seconds * transmission) }
@@ -85,7 +77,7 @@ pub fn Nods.new(target: Target) -> Nods {
 
 pub fn Nods.shortfall(self) -> Shortfall? {
   if not @on.seconds.is_over(Exact(0.0)) { return :no_time_on }
-  if @on.seconds.is_over(@off.seconds.times(Exact(10.0))) { return :too_little_off }
+  if @on.seconds.is_over(@off.seconds.times(Exact(max_time_ratio))) { return :too_little_off }
   none
 }
 
@@ -111,7 +103,10 @@ pub fn Nods.totals(self) -> Totals {
 
 fn measure(off: Side, seconds_on: Exact) -> OffSource {
   photon_seconds = Exact(F64(off.counts)).times(seconds_on)
-  if photon_seconds.is_over(Exact(F64(max_on_source)).times(off.seconds)) { fail Excess.background }
+  if photon_seconds.is_over(Exact(F64(max_on_source)).times(off.seconds)) {
+    fail OutOfRange.measured_background
+  }
+
   OffSource {
     counts: off.counts,
     ratio: seconds_on.divide_to_float(off.seconds),

@@ -41,9 +41,9 @@ test "a target can reach each bound, and go no further" {
   expect nods_of(full).totals().background.expected() == 10_000.0
 
   extra = each(1, Int.max_value())
-  expect nods_of(full + [on(1.0, extra)]) fails Excess.on_source
-  expect nods_of(full + [off(1.0, extra)]) fails Excess.off_source
-  expect nods_of(full + [on(1e-9, 0)]).totals() fails Excess.background
+  expect nods_of(full + [on(1.0, extra)]) fails OutOfRange.on_source
+  expect nods_of(full + [off(1.0, extra)]) fails OutOfRange.off_source
+  expect nods_of(full + [on(1e-9, 0)]).totals() fails OutOfRange.measured_background
 }
 
 test "times whose sums are too large for a float still have a ratio" {

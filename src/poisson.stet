@@ -1,17 +1,13 @@
 // The chances of seeing each number of photons. They're exact decimals, so that adding them up
 // never rounds, and each is a little below the true value, so that a sum never overstates.
+import ./bounds { Count, max_on_source, max_time_ratio }
 import ./libm { Fraction, Libm }
 
 pub type Probability = Decimal(15)
 
-// Beyond a million photons, lgamma's rounding would use up the slack in the highest confidence.
-pub const max_photons = 1_000_000
-
-pub type Count = Int where 0 <= it <= max_photons
-
 // The seconds on source over the seconds off.
-pub type TimeRatio = F64 where 0.0 <= it <= 10.0
-pub type ScaledCount = F64 where 0.0 <= it <= 10_000.0
+pub type TimeRatio = F64 where 0.0 <= it <= max_time_ratio
+pub type ScaledCount = F64 where 0.0 <= it <= F64(max_on_source)
 
 // A background that was measured on blank sky.
 pub data OffSource {

@@ -2,6 +2,7 @@
 import printf
 import unicode
 import ./acceptance { Confidence }
+import ./bounds { OutOfRange }
 import ./exact { Exact }
 import ./libm { Libm }
 import ./limits { Limits, Sensitivity }
@@ -13,10 +14,10 @@ import ./targets { Target, Totals }
 // Everything that the user chooses. None of it comes from the counts.
 pub data Method { min_altitude_km: Kilometers, area_cm2: F64, confidence: Confidence, mode: Mode }
 
-pub data OutOfRange { target: Text, reason: Text }
+pub data Refusal { target: Text, why: OutOfRange }
 
-OutOfRange is Shown {
-  fn text(self) -> Text { "{@target}: {@reason}" }
+Refusal is Shown {
+  fn text(self) -> Text { "{@target}: {@why.reason}" }
 }
 
 pub fn write(segments: [Segment], method: Method) -> Text {
@@ -39,16 +40,7 @@ fn write_targets(sorted: [Target], method: Method) -> Text uses Libm {
 
   var report = heading(method)
   for target in sorted {
-    rows = target_rows(target, method) catch e {
-      reason = match e {
-        targets.TooManyPhotons(_) => "its counts or its background add up to over a million photons"
-        nodding.Excess(excess) => excess.reason
-        limits.ExposureOutOfRange(_) => "its exposure isn't between 1e-40 and 1e40 cm² s"
-      }
-
-      fail OutOfRange { target: target.name, reason }
-    }
-
+    rows = target_rows(target, method) catch why { fail Refusal { target: target.name, why } }
     report.add("\n{printf.replace_control_chars(target.name)}\n")
     report.add(unicode.format_table(rows.map(((label, value)) => ["  {label}", value]), []))
   }
@@ -125,7 +117,7 @@ fn target_rows(target: Target, method: Method) -> List<Row> {
 
   found = Limits.find(totals, method.area_cm2, method.confidence) else {
     // A tiny live time and transmission can multiply to 0 too.
-    if target.usable.any(segment => segment.has_light()) { fail limits.ExposureOutOfRange {} }
+    if target.usable.any(segment => segment.has_light()) { fail OutOfRange.exposure }
 
     return rows + [("no limit", "no light gets through the atmosphere")]
   }

@@ -1,5 +1,6 @@
 // The signal strengths that are tested, which depend on the expected background alone.
-import ./poisson { max_photons, whole_part }
+import ./bounds { max_photons }
+import ./poisson { whole_part }
 
 // The photons expected from background.
 pub type Expected = F64 where 0.0 <= it <= F64(max_photons)

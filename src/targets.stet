@@ -1,7 +1,7 @@
 // Sorts the segments into targets, and adds up each target's usable ones.
 import math
 import ./acceptance { Background }
-import ./poisson { Count, max_photons }
+import ./bounds { Count, OutOfRange, max_photons }
 import ./segments { Exclusion, Measurements, Reading, Segment }
 import ./strengths { Expected }
 
@@ -90,8 +90,6 @@ pub data Totals {
   clear_seconds: F64,  // the live time that would collect as much light with no atmosphere
 }
 
-pub data TooManyPhotons {}
-
 fn Target.stares(self) -> List<Measurements> {
   claim if @usable.all(segment => segment.measured is :staring(_)) {
     identical(result.map(stare => Reading.staring(stare)), @usable.map(segment => segment.measured))
@@ -120,13 +118,13 @@ pub fn Target.totals(self) -> Totals {
   stares = @stares()
   var counts: Count = 0
   for stare in stares {
-    if stare.counts > max_photons - counts { fail TooManyPhotons {} }
+    if stare.counts > max_photons - counts { fail OutOfRange.staring_photons }
     counts += stare.counts
   }
 
   // Exact sums don't depend on the order of the segments.
   background = Expected.of(math.exact_sum(stares.map(stare => stare.background)))
-    else fail TooManyPhotons {}
+    else fail OutOfRange.staring_photons
   clear_seconds = math.exact_sum(stares.map(stare => stare.seconds * stare.transmission))
   Totals { counts, background: :known(background), clear_seconds }
 }

@@ -42,7 +42,7 @@ test "a target can have a million photons, and no more" {
     )
   )
 
-  expect totals_of([half, half, extra, extra]) fails TooManyPhotons {}
+  expect totals_of([half, half, extra, extra]) fails OutOfRange.staring_photons
 }
 
 fn segment_of(target: Str, exclusion: Exclusion?, measured: Measurements) -> Segment {
