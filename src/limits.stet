@@ -4,7 +4,7 @@ import ./belt { Interval }
 import ./bounds { Exposure, OutOfRange }
 import ./sensitivity { expected_upper_limit }
 import ./strengths { Signal }
-import ./targets { Totals }
+import ./sums { Totals }
 
 // The upper limit to expect if there's no source.
 pub data Sensitivity { photons: F64, brightness: F64 }
@@ -30,9 +30,9 @@ spec fn gives(per_cm2_second: F64, cm2_seconds: F64, signal: Signal) -> Bool {
 // Returns none if no light from the target could have reached the detector, since the counts then
 // say nothing about its brightness.
 pub fn Limits.find(totals: Totals, area_cm2: F64, confidence: Confidence) -> Limits? {
-  spec cm2_seconds = area_cm2 * totals.clear_seconds
-  claim succeeds == (totals.clear_seconds == 0.0 or 1e-40 <= cm2_seconds <= 1e40)
-  claim if succeeds { (result is none) == (totals.clear_seconds == 0.0) }
+  spec cm2_seconds = area_cm2 * (totals.clear_seconds else 0.0)
+  claim succeeds == (totals.clear_seconds is none or 1e-40 <= cm2_seconds <= 1e40)
+  claim if succeeds { (result is none) == (totals.clear_seconds is none) }
 
   // The interval is the one for this target's count and background, at the requested confidence.
   claim if succeeds and result is some(found) {
@@ -59,8 +59,8 @@ pub fn Limits.find(totals: Totals, area_cm2: F64, confidence: Confidence) -> Lim
     }
   }
 
-  if totals.clear_seconds == 0.0 { return none }
-  exposure = Exposure.of(area_cm2 * totals.clear_seconds) else fail OutOfRange.exposure
+  clear_seconds = try totals.clear_seconds
+  exposure = Exposure.of(area_cm2 * clear_seconds) else fail OutOfRange.exposure
   signal = belt.interval(totals.counts, totals.background, confidence)
   expected = expected_upper_limit(totals.background, confidence)
   Limits {

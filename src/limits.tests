@@ -1,7 +1,7 @@
 import ./bounds { Count }
 import ./samples { off_source }
 
-fn limits_for(counts: Count, clear_seconds: F64, area_cm2: F64) -> Limits? {
+fn limits_for(counts: Count, clear_seconds: F64?, area_cm2: F64) -> Limits? {
   Limits.find(Totals { counts, background: :known(4.0), clear_seconds }, area_cm2, 0.9)
 }
 
@@ -23,10 +23,10 @@ test "the sensitivity is the same whatever is counted" {
   expect limits_for(each(4, 7, 300), 500.0, 20.0)?.sensitivity == none_seen.sensitivity
 }
 
-test "behind an opaque sky there's no limit" { expect limits_for(7, 0.0, 20.0) is none }
+test "behind an opaque sky there's no limit" { expect limits_for(7, none, 20.0) is none }
 
 test "an exposure that would overflow or vanish is refused" {
-  size = each(1e-200, 1e200, F64.infinity())
+  size = each(0.0, 1e-200, 1e200, F64.infinity())
   expect limits_for(7, size, size) fails OutOfRange.exposure
 }
 

@@ -2,8 +2,8 @@
 import csv
 import shlex
 import server/scenarios { CommandResult, run_command, start_command }
-import ./model
 import ./acceptance
+import ./model
 
 const flight: [u8] = embed "../examples/flight.csv"
 const flight_report: [u8] = embed "../examples/flight.txt"

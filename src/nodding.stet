@@ -1,10 +1,10 @@
 // Adds up a nodding telescope's segments on a target and off it, which measures its background.
-import math
 import ./bounds { Count, OutOfRange, max_on_source, max_photons, max_time_ratio }
 import ./exact { Exact }
 import ./poisson { OffSource }
 import ./segments { Dwell }
-import ./targets { Target, Totals }
+import ./sums { Totals, add_counts, clear_seconds }
+import ./targets { Target }
 
 pub table Shortfall | reason: Str {
   no_time_on        | "no time on source"
@@ -34,18 +34,13 @@ fn add_up(dwells: [Dwell], max_counts: Count) -> Side? {
   claim (result is none) == (dwells.sum(dwell => dwell.counts) > max_counts)
   claim if result is some(side) { side.counts == dwells.sum(dwell => dwell.counts) }
 
-  var counts: Count = 0
-  for dwell in dwells {
-    if dwell.counts > max_counts - counts { return none }
-    counts += dwell.counts
-  }
-
+  counts = try add_counts(dwells.map(dwell => dwell.counts), max_counts)
   Side { counts, seconds: total_seconds(dwells) }
 }
 
 fn total_seconds(dwells: [Dwell]) -> Exact { exact.sum(dwells.map(dwell => Exact(dwell.seconds))) }
 
-pub type Nods { pub readonly on: Side, pub readonly off: Side, clear_seconds: F64 }
+pub type Nods { pub readonly on: Side, pub readonly off: Side, clear_seconds: F64? }
 
 pub fn Nods.new(target: Target) -> Nods {
   spec counted_on = on_source(target).sum(dwell => dwell.counts)
@@ -57,22 +52,11 @@ pub fn Nods.new(target: Target) -> Nods {
 
   claim if succeeds { result.on.seconds == total_seconds(on_source(target)) }
   claim if succeeds { result.off.seconds == total_seconds(off_source(target)) }
-
-  // No off-source second counts as exposure.
-  claim if succeeds {
-    identical(result.clear_seconds, math.exact_sum(target.usable.filter_map(used => {
-      if used.measured is :on(dwell, transmission) { dwell.seconds * transmission } else { none }
-    })))
-  }
+  claim if succeeds { identical(result.clear_seconds, clear_seconds(target)) }
 
   on = add_up(on_source(target), max_on_source) else fail OutOfRange.on_source
   off = add_up(off_source(target), max_photons) else fail OutOfRange.off_source
-  var light = List<F64>()
-  for used in target.usable {
-    if used.measured is :on(dwell, transmission) { light.push(dwell.seconds * transmission) }
-  }
-
-  Nods { on, off, clear_seconds: math.exact_sum(light) }
+  Nods { on, off, clear_seconds: clear_seconds(target) }
 }
 
 pub fn Nods.shortfall(self) -> Shortfall? {

@@ -8,8 +8,10 @@ import ./libm { Libm }
 import ./limits { Limits, Sensitivity }
 import ./nodding { Nods }
 import ./segments { Kilometers, Mode, Segment }
+import ./staring { Stares }
 import ./strengths { Photons, Signal }
-import ./targets { Target, Totals }
+import ./sums { Totals }
+import ./targets { Target }
 
 // Everything that the user chooses. None of it comes from the counts.
 pub data Method { min_altitude_km: Kilometers, area_cm2: F64, confidence: Confidence, mode: Mode }
@@ -102,9 +104,9 @@ fn target_rows(target: Target, method: Method) -> List<Row> {
 
   totals = match method.mode {
     :staring => {
-      stared = target.totals()
-      rows.push(("photons", photons_text(stared)))
-      stared
+      stares = Stares.new(target)
+      rows.push(("photons", staring_photons_text(stares)))
+      stares.totals()
     }
     :nodding => {
       nods = Nods.new(target)
@@ -115,12 +117,8 @@ fn target_rows(target: Target, method: Method) -> List<Row> {
     }
   }
 
-  found = Limits.find(totals, method.area_cm2, method.confidence) else {
-    // A tiny live time and transmission can multiply to 0 too.
-    if target.usable.any(segment => segment.has_light()) { fail OutOfRange.exposure }
-
-    return rows + [("no limit", "no light gets through the atmosphere")]
-  }
+  found = Limits.find(totals, method.area_cm2, method.confidence)
+    else return rows + [("no limit", "no light gets through the atmosphere")]
 
   rows
     + limit_rows(found)
@@ -130,7 +128,7 @@ fn target_rows(target: Target, method: Method) -> List<Row> {
 
 spec fn is_total_of(totals: Totals, target: Target, mode: Mode) -> Bool {
   match mode {
-    :staring => target.totals() returns own and identical(totals, own)
+    :staring => Stares.new(target) returns stares and identical(totals, stares.totals())
     :nodding => Nods.new(target) returns nods
       and nods.shortfall() is none
       and nods.totals() returns own
@@ -171,9 +169,9 @@ fn is_under_half(upper: Signal, expected: Sensitivity) -> Bool {
   upper * 2 < printed
 }
 
-fn photons_text(totals: Totals) -> Text {
-  background = totals.background.expected().to_fixed(9).without_trailing_zeros()
-  "{totals.counts} counted, {background} expected from background"
+fn staring_photons_text(stares: Stares) -> Text {
+  background = stares.background.to_fixed(9).without_trailing_zeros()
+  "{stares.counts} counted, {background} expected from background"
 }
 
 fn time_text(nods: Nods) -> Text {

@@ -10,10 +10,13 @@ type Health = good | bad
 type Pointing = on | off
 
 pub type Kilometers = F64 where it.is_finite(), "has to be a number"
-type Count = Int where it >= 0, "has to be a whole number, 0 or more"
 type Amount = F64 where 0.0 <= it <= F64.max_value(), "has to be 0 or more"
 type Seconds = F64 where 0.0 < it <= F64.max_value(), "has to be above 0"
 type Share = F64 where 0.0 <= it <= 1.0, "has to be from 0 to 1"
+
+// This has no upper bound, since too many photons are refused by their target's total and its name,
+// and not by a line.
+pub type LoggedCount = Int where it >= 0, "has to be a whole number, 0 or more"
 
 // A staring telescope stays on the target, and the file gives its background. A nodding one
 // measures the background on blank sky, and the file says where it pointed.
@@ -21,13 +24,13 @@ pub type Mode = staring | nodding
 
 pub data Measurements {
   seconds: Seconds,  // live time on the target
-  counts: Count,
+  counts: LoggedCount,
   background: Amount,   // photons expected in this segment with no source
   transmission: Share,  // of the source's light, through the atmosphere
 }
 
 // A nodding telescope's stay on the source, or off it.
-pub data Dwell { altitude_km: Kilometers, seconds: Seconds, counts: Count }
+pub data Dwell { altitude_km: Kilometers, seconds: Seconds, counts: LoggedCount }
 
 pub type Reading = staring(Measurements) | on(Dwell, transmission: Share) | off(Dwell)
 

@@ -1,9 +1,5 @@
-// Sorts the segments into targets, and adds up each target's usable ones.
-import math
-import ./acceptance { Background }
-import ./bounds { Count, OutOfRange, max_photons }
-import ./segments { Exclusion, Measurements, Reading, Segment }
-import ./strengths { Expected }
+// Sorts the segments into targets.
+import ./segments { Exclusion, Reading, Segment }
 
 pub data Used { name: Text, measured: Reading }
 pub data LeftOut { name: Text, why: Exclusion }
@@ -81,50 +77,4 @@ fn Target.new(name: Str, own: [Segment]) -> Target {
 
   other_names = Set.of(own.filter_map(segment => segment.logged_as)).into_list()
   Target { name, other_names, usable, excluded }
-}
-
-// A sum of Poisson counts is a Poisson count, so a target's segments act as one long observation.
-pub data Totals {
-  counts: Count,
-  background: Background,
-  clear_seconds: F64,  // the live time that would collect as much light with no atmosphere
-}
-
-fn Target.stares(self) -> List<Measurements> {
-  claim if @usable.all(segment => segment.measured is :staring(_)) {
-    identical(result.map(stare => Reading.staring(stare)), @usable.map(segment => segment.measured))
-  }
-
-  @usable.filter_map(segment => if segment.measured is :staring(stare) { stare } else { none })
-}
-
-// This is for a staring telescope.
-pub fn Target.totals(self) -> Totals {
-  spec all_counts = @stares().sum(stare => stare.counts)
-  spec all_background = math.exact_sum(@stares().map(stare => stare.background))
-  claim succeeds == (all_counts <= 1_000_000 and 0.0 <= all_background <= 1e6)
-  claim if succeeds { result.counts == all_counts }
-  claim if succeeds {
-    result.background is :known(photons) and identical(photons, all_background)
-  }
-
-  claim if succeeds {
-    identical(
-      result.clear_seconds,
-      math.exact_sum(@stares().map(stare => stare.seconds * stare.transmission)),
-    )
-  }
-
-  stares = @stares()
-  var counts: Count = 0
-  for stare in stares {
-    if stare.counts > max_photons - counts { fail OutOfRange.staring_photons }
-    counts += stare.counts
-  }
-
-  // Exact sums don't depend on the order of the segments.
-  background = Expected.of(math.exact_sum(stares.map(stare => stare.background)))
-    else fail OutOfRange.staring_photons
-  clear_seconds = math.exact_sum(stares.map(stare => stare.seconds * stare.transmission))
-  Totals { counts, background: :known(background), clear_seconds }
 }

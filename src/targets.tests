@@ -1,51 +1,13 @@
-const sample = Measurements { seconds: 100.0, counts: 3, background: 1.5, transmission: 0.5 }
-const dropout = Segment { target: "A", name: "s", status: :left_out(:unhealthy) }
+import ./segments { Measurements }
 
-fn usable(measured: Measurements) -> Segment {
+pub const sample = Measurements { seconds: 100.0, counts: 3, background: 1.5, transmission: 0.5 }
+pub const dropout = Segment { target: "A", name: "s", status: :left_out(:unhealthy) }
+
+pub fn usable(measured: Measurements) -> Segment {
   Segment { ..dropout, status: :usable(:staring(measured)) }
 }
 
-fn totals_of(segments: [Segment]) -> Totals { sort_into_targets(segments)[0].totals() }
-
-test "only usable segments are added up, each weighted by its own transmission" {
-  segments = [
-    usable(sample),
-    Segment { ..dropout, status: :left_out(:too_low) },
-    usable(Measurements { seconds: 400.0, counts: 4, background: 2.5, transmission: 0.75 }),
-    dropout,
-  ]
-
-  expect totals_of(segments) == Totals { counts: 7, background: :known(4.0), clear_seconds: 350.0 }
-}
-
-test "targets keep their order and their own segments" {
-  names = ["b Cen", "Crab", "B Cen", "b Cen"]
-  targets = sort_into_targets(names.map(target => Segment { ..usable(sample), target }))
-  expect targets.map(target => "{target.name}: {target.usable.size}")
-    == ["b Cen: 2", "Crab: 1", "B Cen: 1"]
-}
-
-test "a target with no usable segment is kept, with nothing in its totals" {
-  expect totals_of([dropout]) == Totals { counts: 0, background: :known(0.0), clear_seconds: 0.0 }
-}
-
-test "a target can have a million photons, and no more" {
-  half = usable(Measurements { ..sample, counts: 500_000, background: 500_000.0 })
-  expect totals_of([half, half])
-    == Totals { counts: 1_000_000, background: :known(1e6), clear_seconds: 100.0 }
-  extra = usable(
-    each(
-      Measurements { ..sample, counts: 1, background: 0.0 },
-      Measurements { ..sample, counts: Int.max_value(), background: 0.0 },
-      Measurements { ..sample, counts: 0, background: 0.001 },
-      Measurements { ..sample, counts: 0, background: F64.max_value() },
-    )
-  )
-
-  expect totals_of([half, half, extra, extra]) fails OutOfRange.staring_photons
-}
-
-fn segment_of(target: Str, exclusion: Exclusion?, measured: Measurements) -> Segment {
+pub fn segment_of(target: Str, exclusion: Exclusion?, measured: Measurements) -> Segment {
   Segment {
     target,
     name: "s",
@@ -53,40 +15,11 @@ fn segment_of(target: Str, exclusion: Exclusion?, measured: Measurements) -> Seg
   }
 }
 
-// Backgrounds and transmissions are in 256ths, so that whole numbers give the exact answer.
-test "the totals are the exact sums over the target's own usable segments" (
-  rows: List<(Bool, Exclusion?, u8, u16, u16, u8)>,
-) {
-  var segments: List<Segment> = [dropout]
-  var all_counts = 0, all_background = 0, all_light = 0
-  for (is_own, exclusion, counts, background, seconds, transmission) in rows {
-    segments.push(segment_of(if is_own { "A" } else { "B" }, exclusion, Measurements {
-      counts,
-      background: F64(background) / 256.0,
-      seconds: F64(seconds) + 1.0,
-      transmission: F64(transmission) / 256.0,
-    }))
-
-    if is_own and exclusion is none {
-      all_counts += counts
-      all_background += background
-      all_light += (Int(seconds) + 1) * transmission
-    }
-  }
-
-  totals = totals_of(segments)
-  expect totals.counts == all_counts
-  expect totals.background.expected() * 256.0 == F64(all_background)
-  expect totals.clear_seconds * 256.0 == F64(all_light)
-}
-
-test "small segments aren't lost beside a large one, in either order" {
-  small = Measurements { ..sample, seconds: 1.0, transmission: 1.0, background: 1e-11 }
-  large = Measurements { ..small, seconds: 1e16, background: 500_000.0 }
-  var segments = List.filled(1000, usable(small))
-  segments.insert(each(0, 1000), usable(large))
-  totals = totals_of(segments)
-  expect totals.background.expected() == 500_000.00000001 and totals.clear_seconds == 1e16 + 1000.0
+test "targets keep their order and their own segments" {
+  names = ["b Cen", "Crab", "B Cen", "b Cen"]
+  targets = sort_into_targets(names.map(target => Segment { ..usable(sample), target }))
+  expect targets.map(target => "{target.name}: {target.usable.size}")
+    == ["b Cen: 2", "Crab: 1", "B Cen: 1"]
 }
 
 test "targets come in the order of their first segments" (rows: List<(u8, Exclusion?, u8)>) {
