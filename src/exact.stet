@@ -30,19 +30,7 @@ pub fn Exact.is_over(self, other: Exact) -> Bool {
   own.compare(others) > 0
 }
 
-// Rounds a half away from 0.
-pub fn Exact.divide_to_places(self, divisor: Exact, places: Size) -> Exact {
-  (own, others) = @aligned(divisor)
-  units = shifted(own, places).div_rounded(others, :half_up) else panic("the divisor isn't 0")
-  Exact { units, places }
-}
-
-pub fn Exact.rounded(self, places: Size) -> Exact { @divide_to_places(Exact(1.0), places) }
-
-pub fn Exact.divide_to_float(self, divisor: Exact) -> F64 {
-  (own, others) = @aligned(divisor)
-  own.divide_to_float(others) else panic("the quotient is finite")
-}
+pub fn Exact.rounded(self, places: Size) -> Exact { @divided_by(Exact(1.0)).rounded(places) }
 
 pub Exact is Shown {
   fn text(self) -> Text {
@@ -51,6 +39,26 @@ pub Exact is Shown {
     whole = digits.first_bytes(digits.size - @places)
     if @places == 0 { "{sign}{whole}" } else { "{sign}{whole}.{digits.last_bytes(@places)}" }
   }
+}
+
+// A division that's put off, so that it can be compared before it's rounded.
+pub type Quotient { dividend: Exact, divisor: Exact }
+
+pub fn Exact.divided_by(self, divisor: Exact) -> Quotient { Quotient { dividend: self, divisor } }
+
+// The divisor can't be negative. If it's 0, any dividend above 0 is over every bound.
+pub fn Quotient.is_over(self, bound: Exact) -> Bool { @dividend.is_over(bound.times(@divisor)) }
+
+// Rounds a half away from 0.
+pub fn Quotient.rounded(self, places: Size) -> Exact {
+  (above, below) = @dividend.aligned(@divisor)
+  units = shifted(above, places).div_rounded(below, :half_up) else panic("the divisor isn't 0")
+  Exact { units, places }
+}
+
+pub fn Quotient.to_float(self) -> F64 {
+  (above, below) = @dividend.aligned(@divisor)
+  above.divide_to_float(below) else panic("the quotient is finite")
 }
 
 // Returns both as whole numbers of the same unit.

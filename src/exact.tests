@@ -5,8 +5,8 @@ expect "{Exact(-0.04).rounded(1)} {Exact(4.0).rounded(2)} {Exact(4.0)}" == "0.0 
 test "the largest and smallest floats lose nothing" {
   (huge, tiny) = (Exact(F64.max_value()), Exact(5e-324))
   expect huge.plus(tiny).is_over(huge)
-  expect huge.plus(huge).divide_to_float(huge) == 2.0
-  expect tiny.divide_to_float(huge) == 0.0
+  expect huge.plus(huge).divided_by(huge).to_float() == 2.0
+  expect tiny.divided_by(huge).to_float() == 0.0
 }
 
 type Thousandths = Decimal(3)
@@ -20,6 +20,7 @@ test "it agrees with whole numbers of thousandths" (first: i32, second: i32, ten
   factor = Exact(F64(scale) / 10.0)
   plain = Thousandths.units(first)
   expect Thousandths.read("{a.times(factor).rounded(3)}") == plain.mul_div(scale, 10, :half_up)
-  expect Thousandths.read("{a.divide_to_places(factor, 3)}") == plain.mul_div(10, scale, :half_up)
-  expect a.divide_to_float(factor) == F64(first) / F64(scale * 100)
+  expect Thousandths.read("{a.divided_by(factor).rounded(3)}") == plain.mul_div(10, scale, :half_up)
+  expect a.divided_by(factor).is_over(b) == (Int(first) * 10 > Int(second) * scale)
+  expect a.divided_by(factor).to_float() == F64(first) / F64(scale * 100)
 }

@@ -1,6 +1,6 @@
 // Adds up a nodding telescope's segments on a target and off it, which measures its background.
 import ./bounds { Count, OutOfRange, max_on_source, max_photons, max_time_ratio }
-import ./exact { Exact }
+import ./exact { Exact, Quotient }
 import ./poisson { OffSource }
 import ./segments { Dwell }
 import ./sums { Totals, add_counts, clear_seconds }
@@ -28,6 +28,12 @@ fn off_source(target: Target) -> List<Dwell> {
 
 // What the usable segments with one pointing add up to.
 pub data Side { counts: Count, seconds: Exact }
+
+// The photons to expect in another length of time, at this side's rate. For the side that's off
+// source and the time on source, that's the background, M×R.
+pub fn Side.photons_in(self, seconds: Exact) -> Quotient {
+  Exact(F64(@counts)).times(seconds).divided_by(@seconds)
+}
 
 // Returns none if they have too many counts.
 fn add_up(dwells: [Dwell], max_counts: Count) -> Side? {
@@ -61,7 +67,7 @@ pub fn Nods.new(target: Target) -> Nods {
 
 pub fn Nods.shortfall(self) -> Shortfall? {
   if not @on.seconds.is_over(Exact(0.0)) { return :no_time_on }
-  if @on.seconds.is_over(@off.seconds.times(Exact(max_time_ratio))) { return :too_little_off }
+  if @on.seconds.divided_by(@off.seconds).is_over(Exact(max_time_ratio)) { return :too_little_off }
   none
 }
 
@@ -86,15 +92,12 @@ pub fn Nods.totals(self) -> Totals {
 }
 
 fn measure(off: Side, seconds_on: Exact) -> OffSource {
-  photon_seconds = Exact(F64(off.counts)).times(seconds_on)
-  if photon_seconds.is_over(Exact(F64(max_on_source)).times(off.seconds)) {
-    fail OutOfRange.measured_background
-  }
-
+  expected = off.photons_in(seconds_on)
+  if expected.is_over(Exact(F64(max_on_source))) { fail OutOfRange.measured_background }
   OffSource {
     counts: off.counts,
-    ratio: seconds_on.divide_to_float(off.seconds),
-    expected: photon_seconds.divide_to_float(off.seconds),
+    ratio: seconds_on.divided_by(off.seconds).to_float(),
+    expected: expected.to_float(),
   }
 }
 
@@ -112,7 +115,7 @@ pub fn mean_altitudes(target: Target) -> Altitudes? {
 fn mean_altitude(dwells: [Dwell]) -> Exact? {
   if dwells.is_empty() { return none }
   km_seconds = exact.sum(dwells.map(dwell => Exact(dwell.altitude_km).times(Exact(dwell.seconds))))
-  km_seconds.divide_to_places(total_seconds(dwells), 1)
+  km_seconds.divided_by(total_seconds(dwells)).rounded(1)
 }
 
 pub fn Altitudes.are_far_apart(self) -> Bool {

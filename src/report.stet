@@ -182,7 +182,7 @@ fn seconds_text(seconds: Exact) -> Text { "{seconds.rounded(3).text().without_tr
 
 fn nodding_photons_text(nods: Nods) -> Text {
   (on, off) = (nods.on, nods.off)
-  background = Exact(F64(off.counts)).times(on.seconds).divide_to_places(off.seconds, 2)
+  background = off.photons_in(on.seconds).rounded(2)
   "{on.counts} counted on source, {off.counts} off, {background} expected from background"
 }
 
