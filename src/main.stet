@@ -6,7 +6,8 @@ import cli
 import io
 import system
 import ./aliases
-import ./report { Method }
+import ./outcomes { Method }
+import ./report
 import ./segments { Kilometers }
 import ./typed_confidence
 

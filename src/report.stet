@@ -1,20 +1,16 @@
 // Writes the report, which has a block of lines for each target.
 import printf
 import unicode
-import ./acceptance { Confidence }
 import ./bounds { OutOfRange }
 import ./exact { Exact }
 import ./libm { Libm }
 import ./limits { Limits, Sensitivity }
 import ./nodding { Nods }
-import ./segments { Kilometers, Mode, Segment }
+import ./outcomes { Method, Outcome, Tally }
+import ./segments { Segment }
 import ./staring { Stares }
 import ./strengths { Photons, Signal }
-import ./sums { Totals }
 import ./targets { Target }
-
-// Everything that the user chooses. None of it comes from the counts.
-pub data Method { min_altitude_km: Kilometers, area_cm2: F64, confidence: Confidence, mode: Mode }
 
 pub data Refusal { target: Text, why: OutOfRange }
 
@@ -35,14 +31,23 @@ pub fn write(segments: [Segment], method: Method) -> Text {
 }
 
 fn write_targets(sorted: [Target], method: Method) -> Text uses Libm {
+  // Each target is tried in turn with the user's method, and its block shows its own outcome.
   claim if succeeds { target_rows.calls.size == sorted.size }
-  claim before target_rows(target, chosen) {
+  claim before Outcome.find(target, chosen) {
     identical(sorted.get(target_rows.calls.size), target) and identical(chosen, method)
+  }
+
+  claim before target_rows(target, outcome) {
+    identical(sorted.get(target_rows.calls.size), target)
+      and last Outcome.find(tried, _) returned found
+      and identical(tried, target)
+      and identical(outcome, found)
   }
 
   var report = heading(method)
   for target in sorted {
-    rows = target_rows(target, method) catch why { fail Refusal { target: target.name, why } }
+    outcome = Outcome.find(target, method) catch why { fail Refusal { target: target.name, why } }
+    rows = target_rows(target, outcome)
     report.add("\n{printf.replace_control_chars(target.name)}\n")
     report.add(unicode.format_table(rows.map(((label, value)) => ["  {label}", value]), []))
   }
@@ -63,36 +68,31 @@ fn heading(method: Method) -> Text {
 
 type Row = (Text, Text)
 
-fn target_rows(target: Target, method: Method) -> List<Row> {
-  // Limits are found from this target's totals, and with the user's area and confidence.
-  claim before Limits.find(totals, area_cm2, confidence) {
-    is_total_of(totals, target, method.mode)
-      and identical(area_cm2, method.area_cm2)
-      and confidence == method.confidence
+fn target_rows(target: Target, outcome: Outcome) -> List<Row> {
+  // A block ends with the limits that were found, and then their cautions.
+  claim if outcome is :limits(_, found) {
+    end = result.size - caution_rows(target, found).size
+    end >= 3
+      and result[end - 3..end - 1] == limit_rows(found)
+      and result[end - 1].1 == sensitivity_text(found.sensitivity)
+      and result[end..] == caution_rows(target, found)
   }
 
-  // A target with enough time only goes without a limit if no usable segment let light through.
-  claim if succeeds
-      and has_enough_time(target, method.mode)
-      and target.usable.any(segment => segment.has_light()) {
-    Limits.find returned some(_)
+  rows = segment_rows(target)
+  match outcome {
+    :nothing_usable => rows + [("no limit", "no segment is usable")]
+    :too_little_time(nods, why) => rows + [("time", time_text(nods)), ("no limit", why.reason)]
+    :no_light(tally) =>
+      rows + tally_rows(tally) + [("no limit", "no light gets through the atmosphere")]
+    :limits(tally, found) => rows
+      + tally_rows(tally)
+      + limit_rows(found)
+      + [("sensitivity", sensitivity_text(found.sensitivity))]
+      + caution_rows(target, found)
   }
+}
 
-  // Every target with enough time is tried, and its block ends with the limits that are found, and
-  // then their cautions.
-  claim if succeeds and has_enough_time(target, method.mode) { Limits.find returned _ }
-  claim if succeeds {
-    every Limits.find returned outcome {
-      if outcome is some(found) {
-        end = result.size - caution_rows(target, found).size
-        end >= 3
-          and result[end - 3..end - 1] == limit_rows(found)
-          and result[end - 1].1 == sensitivity_text(found.sensitivity)
-          and result[end..] == caution_rows(target, found)
-      }
-    }
-  }
-
+fn segment_rows(target: Target) -> List<Row> {
   used = target.usable.size
   var rows: List<Row> = target.other_names.map(name => ("also called", name))
   rows.push(("segments", "{used} of {used + target.excluded.size} used"))
@@ -100,45 +100,14 @@ fn target_rows(target: Target, method: Method) -> List<Row> {
     rows.push(("left out", "{segment.name} ({segment.why.reason})"))
   }
 
-  if used == 0 { return rows + [("no limit", "no segment is usable")] }
-
-  totals = match method.mode {
-    :staring => {
-      stares = Stares.new(target)
-      rows.push(("photons", staring_photons_text(stares)))
-      stares.totals()
-    }
-    :nodding => {
-      nods = Nods.new(target)
-      rows.push(("time", time_text(nods)))
-      if nods.shortfall() is some(why) { return rows + [("no limit", why.reason)] }
-      rows.push(("photons", nodding_photons_text(nods)))
-      nods.totals()
-    }
-  }
-
-  found = Limits.find(totals, method.area_cm2, method.confidence)
-    else return rows + [("no limit", "no light gets through the atmosphere")]
-
   rows
-    + limit_rows(found)
-    + [("sensitivity", sensitivity_text(found.sensitivity))]
-    + caution_rows(target, found)
 }
 
-spec fn is_total_of(totals: Totals, target: Target, mode: Mode) -> Bool {
-  match mode {
-    :staring => Stares.new(target) returns stares and identical(totals, stares.totals())
-    :nodding => Nods.new(target) returns nods
-      and nods.shortfall() is none
-      and nods.totals() returns own
-      and identical(totals, own)
+fn tally_rows(tally: Tally) -> List<Row> {
+  match tally {
+    :staring(stares) => [("photons", staring_photons_text(stares))]
+    :nodding(nods) => [("time", time_text(nods)), ("photons", nodding_photons_text(nods))]
   }
-}
-
-spec fn has_enough_time(target: Target, mode: Mode) -> Bool {
-  target.usable.size > 0
-    and (mode == :staring or (Nods.new(target) returns nods and nods.shortfall() is none))
 }
 
 fn caution_rows(target: Target, found: Limits) -> List<Row> {
