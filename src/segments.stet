@@ -1,7 +1,9 @@
 // Reads a flight's observing segments from CSV, and chooses the usable ones.
 import csv
 import ./aliases { Aliases }
+import ./columns { check_columns }
 import ./names { Name, as_seen }
+import ./sheets { Sheet, trimmed }
 
 // No balloon flies higher, so a larger altitude is a slip, such as one in metres.
 const max_altitude_km = 60.0
@@ -59,29 +61,6 @@ pub data Segment {
   status: Status,
 }
 
-// A file needs all of its mode's columns, even if no row's measurements are read.
-data StaringColumns {
-  target: Text,
-  segment: Text,
-  altitude_km: Text,
-  health: Text,
-  seconds: Text,
-  counts: Text,
-  background: Text,
-  transmission: Text,
-}
-
-data NoddingColumns {
-  target: Text,
-  segment: Text,
-  pointing: Text,
-  altitude_km: Text,
-  health: Text,
-  seconds: Text,
-  counts: Text,
-  transmission: Text,
-}
-
 // A row is read in parts, since only its Entry always has to be valid.
 data Entry { target: Name, segment: Name, health: Health }
 data Altitude { altitude_km: Kilometers }
@@ -91,8 +70,6 @@ data Light { transmission: Share }
 // A staring telescope's file needn't have this column, and may put any text in it.
 data Mark { pointing: Text? }
 
-StaringColumns is csv.Csv
-NoddingColumns is csv.Csv
 Entry is csv.Csv
 Altitude is csv.Csv
 Measurements is csv.Csv
@@ -101,12 +78,8 @@ Dwell is csv.Csv
 Light is csv.Csv
 Mark is csv.Csv
 
-const trimmed = csv.RecordOptions { trim_cells: true }
-
 pub type Problem =
   | no_segments
-  | repeated_column(Text)
-  | repeated_pointing(line: Int)
   | repeated(line: Int, earlier_line: Int)
   | too_high(line: Int)
   | off_source(line: Int)
@@ -115,8 +88,6 @@ Problem is Shown {
   fn text(self) -> LogLine {
     match self {
       :no_segments => "there are no segments"
-      :repeated_column(column) => "two columns are named {column}"
-      :repeated_pointing(line) => "two columns are named pointing, on line {line}"
       :repeated(line, earlier_line) => "line {line} repeats the segment on line {earlier_line}"
       :too_high(line) => "altitude_km: has to be at most {max_altitude_km} km, on line {line}"
       :off_source(line) => "pointing: is off, which needs --measure-background, on line {line}"
@@ -190,40 +161,15 @@ fn read_rows(text: Str, min_km: Kilometers, mode: Mode) -> List<(Int, Segment)> 
     every at, call in read_segment.calls { identical(call.result, result[at].1) }
   }
 
-  // Extra columns may share a name. The others are checked at the first row.
-  var reader = csv.named_line_reader_with(csv.Options {
-    leniency: csv.Leniency { trim_around_quotes: true },
-    header_rules: csv.HeaderRules { duplicate_names: :first },
-    max_row_bytes: text.size + 1,  // no limit, since it's all in memory already
-  })
+  var sheet = Sheet.new(text)
+  if not sheet.next_row() { return [] }
+  check_columns(sheet, mode)
 
-  var rows = List<(Int, Segment)>(), header_line = 0
-  for line in text.split_inclusive('\n') {
-    if reader.names.is_empty() { header_line += 1 }  // Empty lines may come before it.
-
-    match reader.add_line(line) {
-      :row => {
-        if rows.is_empty() {
-          match mode {
-            :staring => check_columns<StaringColumns>(reader)
-            :nodding => check_columns<NoddingColumns>(reader)
-          }
-
-          // Even where this column isn't needed, a second one could hide an `off`.
-          if is_repeated("pointing", reader.names) { fail Problem.repeated_pointing(header_line) }
-        }
-
-        rows.push((reader.line, read_segment(reader, min_km, mode)))
-      }
-      :need_input => {}
-      :invalid(kind) => fail csv.ParseError { line: reader.error_line(), kind }
-    }
-
-    // A row ends with its line, or a stray quote would take the next segments into its cell.
-    if reader.end() is :invalid(kind) { fail csv.ParseError { line: reader.error_line(), kind } }
+  var rows = List<(Int, Segment)>()
+  loop {
+    rows.push((sheet.reader.line, read_segment(sheet.reader, min_km, mode)))
+    if not sheet.next_row() { return rows }
   }
-
-  rows
 }
 
 fn read_segment(reader: csv.LineReader, min_km: Kilometers, mode: Mode) -> Segment {
@@ -330,16 +276,4 @@ fn exclusion(conditions: Conditions, min_km: Kilometers) -> Exclusion? {
     :bad(some(km)) if km < min_km => :low_and_unhealthy
     :bad(_) => :unhealthy
   }
-}
-
-fn check_columns<Columns: csv.Csv + Owned>(reader: csv.LineReader) {
-  for column in csv.column_names<Columns>() {
-    if is_repeated(column, reader.names) { fail Problem.repeated_column(column) }
-  }
-
-  _ = reader.decode<Columns>(trimmed)  // This fails if one is missing.
-}
-
-fn is_repeated(column: Str, headings: [Text]) -> Bool {
-  headings.count(heading => heading.trim() == column) > 1
 }
