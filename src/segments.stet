@@ -54,6 +54,7 @@ pub table Exclusion | reason: Str {
 // A segment that's left out has no measurements, so none can reach a limit or the report.
 pub type Status = usable(Reading) | left_out(Exclusion)
 
+// Its names have one spelling each, and its target is the one that any alias gives it.
 pub data Segment {
   target: Name,
   logged_as: Text? = none,  // what the row calls its target, if that's an alias's OTHER
@@ -61,22 +62,25 @@ pub data Segment {
   status: Status,
 }
 
+// One line of the log. Its names are as they were typed, and it has met no alias yet.
+data Row { line: Int, typed_target: Name, typed_name: Name, status: Status }
+
 // A row is read in parts, since only its Entry always has to be valid.
 data Entry { target: Name, segment: Name, health: Health }
 data Altitude { altitude_km: Kilometers }
-data Aim { pointing: Pointing }
+data NoddingPointing { pointing: Pointing }
 data Light { transmission: Share }
 
 // A staring telescope's file needn't have this column, and may put any text in it.
-data Mark { pointing: Text? }
+data StaringPointing { pointing: Text? }
 
 Entry is csv.Csv
 Altitude is csv.Csv
 Measurements is csv.Csv
-Aim is csv.Csv
+NoddingPointing is csv.Csv
 Dwell is csv.Csv
 Light is csv.Csv
-Mark is csv.Csv
+StaringPointing is csv.Csv
 
 pub type Problem =
   | no_segments
@@ -111,13 +115,13 @@ pub fn parse(text: Str, min_km: Kilometers, mode: Mode, aliases: Aliases) -> Lis
   claim if succeeds {
     last read_rows returned rows
       and result.size == rows.size
-      and every at, row in rows { identical(row.1.status, result[at].status) }
+      and every at, row in rows { identical(row.status, result[at].status) }
   }
 
   // A row stays with the target that it names, unless an alias gives it another.
   claim if succeeds {
     last read_rows returned rows and result.size == rows.size and every at, row in rows {
-      logged = as_seen(row.1.target)
+      logged = as_seen(row.typed_target)
       match aliases.name_for(logged) {
         some(name) => result[at].target == name and result[at].logged_as == logged
         none => result[at].target == logged and result[at].logged_as is none
@@ -130,23 +134,13 @@ pub fn parse(text: Str, min_km: Kilometers, mode: Mode, aliases: Aliases) -> Lis
   claim before read_measurements(_, its_mode) { its_mode == mode }
 
   var segments = List<Segment>(), lines = Map<(Text, Text), Int>()
-  for (line, typed) in read_rows(text, min_km, mode) {
+  for row in read_rows(text, min_km, mode) {
     invariant every earlier in segments { lines.has((earlier.target, earlier.name)) }
 
-    // allow(slow-guard): names are short
-    var segment = Segment {
-      target: as_seen(typed.target),
-      name: as_seen(typed.name),
-      status: typed.status,
-    }
-
-    if aliases.name_for(segment.target) is some(name) {
-      segment.logged_as = replace(edit segment.target, name)
-    }
-
+    segment = segment_in(row, aliases)
     key = (segment.target, segment.name)
-    if lines.get(key) is some(earlier_line) { fail Problem.repeated(line, earlier_line) }
-    lines[key] = line
+    if lines.get(key) is some(earlier_line) { fail Problem.repeated(row.line, earlier_line) }
+    lines[key] = row.line
     segments.push(segment)
   }
 
@@ -154,25 +148,34 @@ pub fn parse(text: Str, min_km: Kilometers, mode: Mode, aliases: Aliases) -> Lis
   segments
 }
 
-// Returns each row's segment, with its names as they were typed, and the number of its line.
-fn read_rows(text: Str, min_km: Kilometers, mode: Mode) -> List<(Int, Segment)> {
-  claim if succeeds { result.size == read_segment.calls.size }
+fn segment_in(row: Row, aliases: Aliases) -> Segment {
+  logged = as_seen(row.typed_target)
+  (target, logged_as): (Text, Text?) = match aliases.name_for(logged) {
+    some(name) => (name, logged)
+    none => (logged, none)
+  }
+
+  Segment { target, logged_as, name: as_seen(row.typed_name), status: row.status }
+}
+
+fn read_rows(text: Str, min_km: Kilometers, mode: Mode) -> List<Row> {
+  claim if succeeds { result.size == read_row.calls.size }
   claim if succeeds {
-    every at, call in read_segment.calls { identical(call.result, result[at].1) }
+    every at, call in read_row.calls { identical(call.result, result[at]) }
   }
 
   var sheet = Sheet.new(text)
   if not sheet.next_row() { return [] }
   check_columns(sheet, mode)
 
-  var rows = List<(Int, Segment)>()
+  var rows = List<Row>()
   loop {
-    rows.push((sheet.reader.line, read_segment(sheet.reader, min_km, mode)))
+    rows.push(read_row(sheet.reader, min_km, mode))
     if not sheet.next_row() { return rows }
   }
 }
 
-fn read_segment(reader: csv.LineReader, min_km: Kilometers, mode: Mode) -> Segment {
+fn read_row(reader: csv.LineReader, min_km: Kilometers, mode: Mode) -> Row {
   // The rule is asked about this row's own health and altitude.
   claim before exclusion(conditions, _) {
     last csv.LineReader.decode<Entry> returned entry and match conditions {
@@ -184,10 +187,10 @@ fn read_segment(reader: csv.LineReader, min_km: Kilometers, mode: Mode) -> Segme
 
   // What a left-out segment measured isn't even parsed, so it can't refuse the file.
   claim before csv.LineReader.decode<Measurements>(_, _) { last exclusion returned none }
-  claim before csv.LineReader.decode<Aim>(_, _) { last exclusion returned none }
+  claim before csv.LineReader.decode<NoddingPointing>(_, _) { last exclusion returned none }
   claim before csv.LineReader.decode<Dwell>(_, _) { last exclusion returned none }
   claim before csv.LineReader.decode<Light>(_, _) { last exclusion returned none }
-  claim before csv.LineReader.decode<Mark>(_, _) { last exclusion returned none }
+  claim before csv.LineReader.decode<StaringPointing>(_, _) { last exclusion returned none }
   claim if exclusion returned some(_) { succeeds }
 
   // Only the rule leaves a segment out, and any other has the measurements that were read.
@@ -217,7 +220,7 @@ fn read_segment(reader: csv.LineReader, min_km: Kilometers, mode: Mode) -> Segme
     some(why) => :left_out(why)
   }
 
-  Segment { target: entry.target, name: entry.segment, status }
+  Row { line: reader.line, typed_target: entry.target, typed_name: entry.segment, status }
 }
 
 fn read_measurements(reader: csv.LineReader, mode: Mode) -> Reading {
@@ -235,26 +238,27 @@ fn read_measurements(reader: csv.LineReader, mode: Mode) -> Reading {
 
   // Blank sky is never taken for a stare at the target.
   claim if succeeds and result is :staring(_) {
-    last csv.LineReader.decode<Mark> returned mark and mark.pointing != "off"
+    last csv.LineReader.decode<StaringPointing> returned cell and cell.pointing != "off"
   }
 
   if mode == :staring {
-    mark = reader.decode<Mark>(csv.RecordOptions { ..trimmed, allow_missing: ["pointing"] })
-    if mark.pointing == "off" { fail Problem.off_source(reader.line) }
+    cell =
+      reader.decode<StaringPointing>(csv.RecordOptions { ..trimmed, allow_missing: ["pointing"] })
+    if cell.pointing == "off" { fail Problem.off_source(reader.line) }
     return :staring(reader.decode<Measurements>(trimmed))
   }
 
-  aim = reader.decode<Aim>(trimmed)
+  cell = reader.decode<NoddingPointing>(trimmed)
   dwell = reader.decode<Dwell>(trimmed)
-  match aim.pointing {
+  match cell.pointing {
     :on => :on(dwell, reader.decode<Light>(trimmed).transmission)
     :off => :off(dwell)
   }
 }
 
 spec fn is_dwell_read(pointing: Pointing, dwell: Dwell) -> Bool {
-  last csv.LineReader.decode<Aim> returned aim
-    and aim.pointing == pointing
+  last csv.LineReader.decode<NoddingPointing> returned cell
+    and cell.pointing == pointing
     and last csv.LineReader.decode<Dwell> returned decoded
     and identical(decoded, dwell)
 }
