@@ -6,6 +6,7 @@ import cli
 import io
 import system
 import ./aliases
+import ./flight_log
 import ./outcomes { Method }
 import ./report
 import ./segments { Kilometers }
@@ -38,16 +39,16 @@ type Failure = bad_option(Text) | bad_data(Text) | read_failed(Text) | write_fai
 
 fn run(options: Options) {
   // The report is for the segments that were read, and the options that were given.
-  claim before segments.parse(_, min_km, mode, _) {
+  claim before flight_log.parse(_, min_km, mode, _) {
     identical(min_km, options.min_altitude) and (mode == :nodding) == options.measure_background
   }
 
-  claim before segments.parse(_, _, _, given) {
+  claim before flight_log.parse(_, _, _, given) {
     aliases.parse(options.aliases) returns parsed and identical(given, parsed)
   }
 
   claim before report.write(given, method) {
-    last segments.parse returned parsed
+    last flight_log.parse returned parsed
       and identical(given, parsed)
       and typed_confidence.parse(options.confidence else "0.9") returns confidence
       and identical(method, Method {
@@ -90,7 +91,7 @@ fn run(options: Options) {
   }
 
   output = report.write(
-    segments.parse(text, method.min_altitude_km, method.mode, known_as),
+    flight_log.parse(text, method.min_altitude_km, method.mode, known_as),
     method,
   ) catch e {
     fail Failure.bad_data("{e}")

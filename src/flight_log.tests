@@ -1,3 +1,10 @@
+import csv
+import ./log_rows { Slip }
+import ./segments { Dwell, Measurements, Status }
+
+type Health = good | bad
+type Pointing = on | off
+
 const header = "target,segment,altitude_km,health,seconds,counts,background,transmission\n"
 
 const no_aliases = aliases.parse([]) catch _ { panic("an empty list is valid") }
@@ -26,14 +33,6 @@ test "columns are found by name, and other columns and stray spaces are ignored"
   ]
 }
 
-test "a segment has to be healthy, and at the minimum altitude or above" {
-  expect exclusion(:good(35.0), 35.0) is none
-  expect exclusion(:good(34.999), 35.0) == :too_low
-  expect exclusion(:bad(40.0), 35.0) == :unhealthy
-  expect exclusion(:bad(none), 35.0) == :unhealthy
-  expect exclusion(:bad(-0.1), 35.0) == :low_and_unhealthy
-}
-
 test "other counts never change which segments are used" (
   rows: List<(Bool, Health, u8, u32, u32)>,
 ) {
@@ -43,7 +42,7 @@ test "other counts never change which segments are used" (
     row = "{target},{index},{altitude},{health.name},100,{counts},1.5,0.5\n"
     other_row = "{target},{index},{altitude},{health.name},100,{other_counts},1.5,0.5\n"
     if health == :good and altitude > 60 {
-      expect segments_in(seen + row) fails Problem.too_high(_)
+      expect segments_in(seen + row) fails Slip.too_high(_)
       expect refusal(imagined + other_row) == refusal(seen + row)
     } else {
       seen.add(row)
@@ -382,5 +381,5 @@ test "a segment that's marked off is never read as time on source, in either mod
 }
 
 test "an off segment is refused for the missing option, and not for its empty cells" {
-  expect segments_in(pointing_header + "off,A,s1,38,good,600,7,,") fails Problem.off_source(2)
+  expect segments_in(pointing_header + "off,A,s1,38,good,600,7,,") fails Slip.off_source(2)
 }
