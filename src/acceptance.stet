@@ -1,19 +1,11 @@
 // Decides which counts a signal strength accepts, by Feldman and Cousins's ranking.
+import ./backgrounds { Background, OffSource }
+import ./distribution { Distribution, Probability }
 import ./fits { BestFits, Ranks }
-import ./poisson { Distribution, OffSource, Probability, whole_part }
-import ./strengths { Expected, Hypothesis, Signal }
+import ./strengths { Expected, Hypothesis, Signal, whole_part }
 
 // The highest is a little over five sigma, and leaves room for probabilities being rounded down.
 pub type Confidence = Probability where 0 < it <= 0.9999999
-
-pub type Background = known(Expected) | measured(OffSource)
-
-pub fn Background.expected(self) -> Expected {
-  match self {
-    :known(photons) => photons
-    :measured(off) => off.expected
-  }
-}
 
 // The counts from `first` up to `end`, which isn't one of them.
 pub data Counts { first: Size, end: Size }
@@ -33,7 +25,7 @@ pub type Ranking {
   }
 
 pub fn Ranking.known(hypothesis: Hypothesis) -> Ranking {
-  Ranking { hypothesis, chances: Distribution.new(hypothesis.mean()), measured: none }
+  Ranking { hypothesis, chances: Distribution.known(hypothesis.mean()), measured: none }
 }
 
 fn Ranking.from_ranks(take ranks: Ranks) -> Ranking {

@@ -1,10 +1,10 @@
 import sim
 import tasks
+import ./backgrounds { OffSource }
 import ./bounds { Count }
 import ./fits { BestFits }
 import ./libm { Libm }
 import ./model
-import ./poisson { OffSource }
 import ./samples { off_source }
 import ./strengths { Expected, Photons, Signal }
 
@@ -38,7 +38,7 @@ test "the highest confidence can be reached at the largest mean" {
 }
 
 test "probabilities that fall short are never passed off as enough" {
-  Libm.poisson.answer_next(List.filled(Distribution.new(4.0).listed.size, 0.001))
+  Libm.poisson.answer_next(List.filled(Distribution.known(4.0).listed.size, 0.001))
   sim.allow_panics(1)
   expect tasks.isolated(() => accepted(1, 3.0, 0.9)) fails tasks.StopReport { .. }
 }

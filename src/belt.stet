@@ -1,6 +1,7 @@
 // A confidence belt is the counts accepted at each tested signal strength. Read the other way, it
 // gives each count its interval.
-import ./acceptance { Background, Confidence, Counts, Ranker, Ranking }
+import ./acceptance { Confidence, Counts, Ranker, Ranking }
+import ./backgrounds { Background }
 import ./strengths { Hypothesis, Signal, next_tested, tested_strength }
 
 pub type Interval { pub readonly lower: Signal, pub readonly upper: Signal }

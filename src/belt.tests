@@ -2,9 +2,8 @@ import sim
 import tasks
 import ./bounds { Count }
 import ./model
-import ./poisson { whole_part }
 import ./samples { off_source }
-import ./strengths { Expected, Photons }
+import ./strengths { Expected, Photons, whole_part }
 
 // Count, background, confidence and interval, from Tables II, IV, VI and VIII of Feldman and
 // Cousins, Phys. Rev. D 57, 3873 (1998).

@@ -1,7 +1,7 @@
 // Ranks counts over a measured background. No formula gives the signal that fits a count best
 // there, so it's found by trying the tested strengths.
+import ./backgrounds { OffSource }
 import ./libm { Libm }
-import ./poisson { OffSource }
 import ./strengths { Hypothesis, Signal, next_tested }
 
 // The tested strength that gives a count its greatest chance. Chances are logarithms here, since a

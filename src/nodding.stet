@@ -1,7 +1,7 @@
 // Adds up a nodding telescope's segments on a target and off it, which measures its background.
+import ./backgrounds { OffSource }
 import ./bounds { Count, OutOfRange, max_on_source, max_photons, max_time_ratio }
 import ./exact { Exact, Quotient }
-import ./poisson { OffSource }
 import ./segments { Dwell }
 import ./sums { Totals, add_counts, clear_seconds }
 import ./targets { Target }

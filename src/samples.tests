@@ -1,5 +1,5 @@
+import ./backgrounds { OffSource, TimeRatio }
 import ./bounds { Count }
-import ./poisson { OffSource, TimeRatio }
 
 pub fn off_source(counts: Count, ratio: TimeRatio) -> OffSource {
   OffSource { counts, ratio, expected: F64(counts) * ratio }

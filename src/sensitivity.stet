@@ -1,7 +1,8 @@
 // How well a flight could be expected to do, which is known before any photon is counted.
-import ./acceptance { Background, Confidence, Counts }
+import ./acceptance { Confidence, Counts }
+import ./backgrounds { Background }
 import ./belt { Belt }
-import ./poisson { Distribution }
+import ./distribution { Distribution }
 
 // Feldman and Cousins's sensitivity: the mean upper limit, in photons, over many flights that have
 // this background and no source. The counts that aren't listed are too rare to show in it.
@@ -11,7 +12,7 @@ pub fn expected_upper_limit(background: Background, confidence: Confidence) -> F
   }
 
   chances = match background {
-    :known(photons) => Distribution.new(photons)
+    :known(photons) => Distribution.known(photons)
     :measured(off) => Distribution.measured(0.0, off)
   }
 

@@ -1,6 +1,5 @@
 // The signal strengths that are tested, which depend on the expected background alone.
 import ./bounds { max_photons }
-import ./poisson { whole_part }
 
 // The photons expected from background.
 pub type Expected = F64 where 0.0 <= it <= F64(max_photons)
@@ -44,4 +43,8 @@ pub spec fn tested_strength(background: F64, steps: Int) -> Int {
 pub spec fn step_after(thousandths: Int, background: F64) -> Int {
   mean = F64(Photons.units(Int.of(thousandths) else 0)) + background
   5 * max((mean.sqrt() / 20.0).floor().to_int() else 1, 1)
+}
+
+pub fn whole_part(photons: F64) -> Int {
+  photons.floor().to_int() else panic("a number of photons fits in an Int")
 }

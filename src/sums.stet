@@ -1,6 +1,6 @@
 // What a target's usable segments add up to, and the sums that both modes work out in the same way.
 import math
-import ./acceptance { Background }
+import ./backgrounds { Background }
 import ./bounds { Count }
 import ./segments { LoggedCount }
 import ./targets { Target }

@@ -1,7 +1,7 @@
 // Reads a confidence that may have more decimal places than a Probability does.
 import decimal
 import ./acceptance { Confidence }
-import ./poisson { Probability }
+import ./distribution { Probability }
 
 pub table Problem | reason: Str {
   not_a_number    | "has to be a number"

@@ -3,7 +3,7 @@ import ./model
 import ./samples { off_source }
 
 // The exact values were worked out to 40 digits, and then cut to 15 places.
-const known: List<(F64, Int, Probability)> = [
+const exact_values: List<(F64, Int, Probability)> = [
   (0.005, 1, 0.004975062395963),
   (3.5, 20, 0.000000000944507),
   (4.0, 0, 0.018315638888734),
@@ -16,26 +16,26 @@ const known: List<(F64, Int, Probability)> = [
 ]
 
 test "a probability is just below the exact value" {
-  for (mean, count, exact) in known {
-    shortfall = exact - Distribution.new(mean).probability(count)
+  for (mean, count, exact) in exact_values {
+    shortfall = exact - Distribution.known(mean).probability(count)
     expect 0 <= shortfall <= 0.00000000001
   }
 }
 
 test "with no light at all, nothing is counted" {
-  dark = Distribution.new(0.0)
+  dark = Distribution.known(0.0)
   expect dark.probability(0) > 0.99999999999
   expect dark.probability(1) == 0
 }
 
 test "a count that isn't listed has no probability" {
-  bright = Distribution.new(1000.0)
+  bright = Distribution.known(1000.0)
   expect bright.probability(bright.first - 1) == 0 and bright.probability(bright.last() + 1) == 0
 }
 
 test "the listed counts hold nearly everything, and never more" {
   mean = each(0.0, 1e-300, 1e-9, 0.3, 1.0, 4.0, 67.3, 999.9, 54_321.5, 1e6, 1.02e6)
-  expect 0.99999997 < Distribution.new(mean).listed.sum() < 1
+  expect 0.99999997 < Distribution.known(mean).listed.sum() < 1
 }
 
 // A belt goes a little past a million photons.
@@ -43,7 +43,7 @@ type Scale = F64 where 0.0 <= it <= 1.02
 
 test "no count's probability is overstated, or understated by much" (scale: Scale) {
   mean = scale * each(1e-3, 1.0, 30.0, 1e3, 3e4, 1e6)
-  chances = Distribution.new(mean)
+  chances = Distribution.known(mean)
   (first, exact) = model.distribution(mean)
   for offset, truth in exact {
     count = first + offset

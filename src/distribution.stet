@@ -1,35 +1,10 @@
 // The chances of seeing each number of photons. They're exact decimals, so that adding them up
 // never rounds, and each is a little below the true value, so that a sum never overstates.
-import ./bounds { Count, max_on_source, max_time_ratio }
+import ./backgrounds { OffSource }
 import ./libm { Fraction, Libm }
+import ./strengths { whole_part }
 
 pub type Probability = Decimal(15)
-
-// The seconds on source over the seconds off.
-pub type TimeRatio = F64 where 0.0 <= it <= max_time_ratio
-pub type ScaledCount = F64 where 0.0 <= it <= F64(max_on_source)
-
-// A background that was measured on blank sky.
-pub data OffSource {
-  counts: Count,
-  ratio: TimeRatio,
-  expected: ScaledCount,  // counts × ratio, worked out before the ratio was rounded to a float
-}
-
-// The true mean is a little above `expected`, since a count of 0 doesn't show that the sky is dark.
-pub fn OffSource.mean(self, signal: F64) -> F64 { signal + F64(@counts + 1) * @ratio }
-
-// By Bernstein's inequality, less than 1e-9 of the probability lies further than this from the mean
-// on each side. A short time off source makes the upper tail long.
-fn OffSource.spread(self, signal: F64) -> F64 {
-  variance = signal + F64(@counts + 1) * @ratio * (1.0 + @ratio)
-  6.5 * variance.sqrt() + 14.0 + 21.0 * @ratio
-}
-
-// The highest count on source that isn't vanishingly rare with this signal.
-pub fn OffSource.last_listed(self, signal: F64) -> Int {
-  whole_part(@mean(signal) + @spread(signal))
-}
 
 // A distribution lists the counts that aren't vanishingly rare, starting with `first`.
 pub type Distribution {
@@ -38,7 +13,8 @@ pub type Distribution {
   pub readonly listed: List<Probability>,
 }
 
-pub fn Distribution.new(mean: F64) -> Distribution {
+// The count over a known background, which is Poisson. `mean` is the signal plus that background.
+pub fn Distribution.known(mean: F64) -> Distribution {
   require mean >= 0.0
 
   claim identical(result.mean, mean)
@@ -59,7 +35,8 @@ pub fn Distribution.new(mean: F64) -> Distribution {
   Distribution { mean, first, listed: computed.map(fraction => rounded_down(fraction, mean)) }
 }
 
-// The count on source, which is the signal's Poisson photons plus the measured background's.
+// The count over a measured background. The signal's photons are Poisson, but the background's are
+// spread more widely, since its rate is uncertain.
 pub fn Distribution.measured(signal: F64, off: OffSource) -> Distribution {
   require signal >= 0.0
 
@@ -89,10 +66,6 @@ pub fn Distribution.probability(self, count: Int) -> Probability {
   claim result == (@listed.get(count - @first) else 0)
 
   if @first <= count <= @last() { @listed[count - @first] } else { 0 }
-}
-
-pub fn whole_part(photons: F64) -> Int {
-  photons.floor().to_int() else panic("a number of photons fits in an Int")
 }
 
 // The terms of the exponent in libm.c are up to 14 times the mean, and each is off by an ulp or
