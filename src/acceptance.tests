@@ -2,21 +2,18 @@ import sim
 import tasks
 import ./backgrounds { OffSource }
 import ./bounds { Count }
-import ./fits { BestFits }
 import ./libm { Libm }
 import ./model
 import ./samples { off_source }
 import ./strengths { Expected, Photons, Signal }
 
-fn accepted(signal: Signal, background: Expected, confidence: Confidence) -> Counts {
-  hypothesis = Hypothesis { signal, background }
-  Ranking.known(hypothesis).accepted_counts(confidence)
+pub fn accepted(signal: Signal, background: Expected, confidence: Confidence) -> Counts {
+  Ranking.known(signal, background).accepted_counts(confidence)
 }
 
 test "the worked example in Table I of the paper" {
-  hypothesis = Hypothesis { signal: 0.5, background: 3.0 }
   for count, ratio in [0.607, 0.708, 0.826, 0.963, 0.966, 0.753, 0.480, 0.259, 0.121, 0.050] {
-    expect hypothesis.rank(count).exp().is_near(ratio, 0.001)
+    expect known_rank(0.5, 3.0, count).exp().is_near(ratio, 0.001)
   }
 
   expect accepted(0.5, 3.0, 0.9) == Counts { first: 0, end: 7 }
@@ -62,13 +59,9 @@ test "the accepted counts truly hold the confidence, at any mean" (
 ) {
   scale = each(1, 50, 2500, 50_000)
   confidence: Confidence = each(drawn, 0.9, 0.9999999)
-  hypothesis = Hypothesis {
-    signal: Photons.units(signal * scale / 2),
-    background: background * F64(scale * 10),
-  }
-
-  counts = accepted(hypothesis.signal, hypothesis.background, confidence)
-  (first, exact) = model.distribution(hypothesis.mean())
+  (strength, expected) = (Photons.units(signal * scale / 2), background * F64(scale * 10))
+  counts = accepted(strength, expected, confidence)
+  (first, exact) = model.distribution(F64(strength) + expected)
   var held = 0.0
   for offset, truth in exact {
     if counts.first <= first + offset < counts.end { held += truth }
@@ -81,17 +74,30 @@ test "over a measured background, it accepts the same counts as the model" {
   set_time_limit(120s)
   (off_counts, ratio, confidence): (Count, F64, Confidence) =
     each((0, 1.0, 0.9), (4, 1.0, 0.99), (7, 0.3, 0.6827), (1, 4.0, 0.3), (900, 0.01, 0.95))
-  var best = BestFits.new(off_source(off_counts, ratio))
+  var ranker = Ranker.new(:measured(off_source(off_counts, ratio)))
   background = model.background_chances(off_counts, ratio, 35)
   for step, expected in model.measured_belt(background, F64(confidence), 2000) {
-    counts = Ranking.from_ranks(best.ranks(Photons.units(5 * step))).accepted_counts(confidence)
+    counts = ranker.at(Photons.units(5 * step)).accepted_counts(confidence)
     expect List.filled_by(counts.end - counts.first, offset => counts.first + offset) == expected
   }
 }
 
+// Its chance is 2^-2001 with no signal, and a signal of 3 multiplies that by e^-3.
+test "a count has a rank even if its chance is too small for a float" {
+  var ranker = Ranker.new(:measured(off_source(2000, 1.0)))
+  expect ranker.at(3).rank(0).is_near(-3.0, 1e-12)
+}
+
+test "the ranks at a strength don't depend on which strengths were ranked before" {
+  var fresh = Ranker.new(:measured(off_source(4, 1.0)))
+  var used = Ranker.new(:measured(off_source(4, 1.0)))
+  _ = used.at(each(0, 60))
+  expect fresh.at(2.5) == used.at(2.5)
+}
+
 fn with_no_signal(off: OffSource) -> Ranking {
-  var best = BestFits.new(off)
-  Ranking.from_ranks(best.ranks(0))
+  var ranker = Ranker.new(:measured(off))
+  ranker.at(0)
 }
 
 test "with no signal, every count up to a measured background is accepted" {

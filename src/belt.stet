@@ -1,8 +1,8 @@
 // A confidence belt is the counts accepted at each tested signal strength. Read the other way, it
 // gives each count its interval.
-import ./acceptance { Confidence, Counts, Ranker, Ranking }
+import ./acceptance { Confidence, Counts, Ranker, Ranking, known_rank }
 import ./backgrounds { Background }
-import ./strengths { Hypothesis, Signal, next_tested, tested_strength }
+import ./strengths { Signal, next_tested, tested_strength }
 
 pub type Interval { pub readonly lower: Signal, pub readonly upper: Signal }
   claim @lower < @upper
@@ -58,31 +58,28 @@ pub fn Belt.new(background: Background, confidence: Confidence, counts: Counts) 
   claim result.counts == counts
 
   expected = background.expected()
-  var hypothesis = Hypothesis { signal: 0, background: expected }
+  var signal: Signal = 0
   spec var skipped = 0
-  while is_too_faint(next_tested(hypothesis).signal, background, counts.first, confidence) {
-    invariant identical(hypothesis.background, expected)
-    invariant skipped >= 0 and hypothesis.signal.units == tested_strength(expected, skipped)
-    invariant hypothesis.signal == 0
-      or is_too_faint(hypothesis.signal, background, counts.first, confidence)
+  while is_too_faint(next_tested(signal, expected), background, counts.first, confidence) {
+    invariant skipped >= 0 and signal.units == tested_strength(expected, skipped)
+    invariant signal == 0 or is_too_faint(signal, background, counts.first, confidence)
 
-    hypothesis = next_tested(hypothesis)
+    signal = next_tested(signal, expected)
     spec skipped += 1
   }
 
   var rows = List<Row>(), ranker = Ranker.new(background)
   loop {
-    // The rows so far meet the belt's claims, and `hypothesis` is the next tested strength.
-    invariant identical(ranker.background(), background)
-    invariant identical(hypothesis.background, expected)
+    // The rows so far meet the belt's claims, and `signal` is the next tested strength.
+    invariant identical(ranker.background, background)
     invariant every row in rows { row.is_right(background, confidence) }
     invariant every row in rows { row.holds(confidence) }
-    invariant hypothesis.signal.units == tested_strength(expected, skipped + rows.size)
+    invariant signal.units == tested_strength(expected, skipped + rows.size)
     invariant every at, row in rows { row.signal.units == tested_strength(expected, skipped + at) }
 
-    ranking = ranker.at(hypothesis.signal)
+    ranking = ranker.at(signal)
     accepted = ranking.accepted_counts(confidence)
-    rows.push(Row { signal: hypothesis.signal, accepted, ranking: proof_only(ranking) })
+    rows.push(Row { signal, accepted, ranking: proof_only(ranking) })
     if is_too_bright(ranking, counts.end - 1, confidence) {
       return Belt {
         background,
@@ -93,7 +90,7 @@ pub fn Belt.new(background: Background, confidence: Confidence, counts: Counts) 
       }
     }
 
-    hypothesis = next_tested(hypothesis)
+    signal = next_tested(signal, expected)
   }
 }
 
@@ -147,10 +144,8 @@ fn is_too_faint(
   confidence: Confidence,
 ) -> Bool {
   match background {
-    :known(photons) => {
-      hypothesis = Hypothesis { signal, background: photons }
-      hypothesis.mean() < F64(count) and is_out_of_reach(hypothesis.rank(count), confidence)
-    }
+    :known(photons) => F64(signal) + photons < F64(count)
+      and is_out_of_reach(known_rank(signal, photons, count), confidence)
     // A rank would cost as much as the row that's skipped, and only listed counts are accepted.
     :measured(off) => off.last_listed(F64(signal)) < count
   }
@@ -158,7 +153,7 @@ fn is_too_faint(
 
 // Whether this strength and all stronger ones are sure to reject this count and all lower ones.
 fn is_too_bright(ranking: Ranking, count: Size, confidence: Confidence) -> Bool {
-  count < ranking.start() and is_out_of_reach(ranking.rank(count), confidence)
+  count < ranking.start and is_out_of_reach(ranking.rank(count), confidence)
 }
 
 // By Chernoff's bound, the counts with a likelihood ratio of r or less hold at most r on each side.

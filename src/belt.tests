@@ -1,5 +1,6 @@
 import sim
 import tasks
+import ./acceptance { accepted }
 import ./bounds { Count }
 import ./model
 import ./samples { off_source }
@@ -132,16 +133,6 @@ test "each row has the counts that the model accepts at its strength" {
   }
 }
 
-test "strengths are tested 0.005 apart, and further from a mean of 1,600" {
-  for (background, step) in [(0.0, 5), (1599.999, 5), (1600.0, 10), (10_000.0, 25), (1e6, 250)] {
-    expect next_tested(Hypothesis { signal: 0, background }).signal == Photons.units(step)
-  }
-}
-
-fn accepted_at(hypothesis: Hypothesis, confidence: Confidence) -> Counts {
-  Ranking.known(hypothesis).accepted_counts(confidence)
-}
-
 type Thousandths = Int where 0 <= it <= 10_000
 
 // A belt is cut off at one strength, for the sake of all those beyond it. So neither of two
@@ -154,19 +145,15 @@ test "nothing beyond a strength that's too faint or too bright accepts the count
 ) {
   (scale, gap_scale) = each((1, 1), (30, 3), (1000, 20), (50_000, 200))
   confidence: Confidence = each(drawn, 0.9, 0.9999999)
-  weaker = Hypothesis {
-    signal: Photons.units(signal * scale),
-    background: F64(background * scale) / 1000.0,
-  }
-
-  stronger = Hypothesis { ..weaker, signal: weaker.signal + Photons.units(gap * gap_scale) }
-  highest = accepted_at(weaker, confidence).end - 1
-  lowest = accepted_at(stronger, confidence).first
-  for hypothesis in [weaker, stronger] {
-    ranking = Ranking.known(hypothesis)
-    known = Background.known(hypothesis.background)
+  expected = F64(background * scale) / 1000.0
+  weaker = Photons.units(signal * scale)
+  stronger = weaker + Photons.units(gap * gap_scale)
+  highest = accepted(weaker, expected, confidence).end - 1
+  lowest = accepted(stronger, expected, confidence).first
+  for strength in [weaker, stronger] {
+    ranking = Ranking.known(strength, expected)
     for below in [0, 1, 10] {
-      expect not is_too_faint(hypothesis.signal, known, max(highest - below, 0), confidence)
+      expect not is_too_faint(strength, :known(expected), max(highest - below, 0), confidence)
       expect not is_too_bright(ranking, lowest + below, confidence)
     }
   }
@@ -180,13 +167,13 @@ test "a belt leaves out no strength that accepts its count" {
   confidence: Confidence = each(0.01, 0.9, 0.9999999)
   rows = Belt.new(:known(background), confidence, Counts { first: count, end: count + 1 }).rows
   (weakest, strongest) = (rows[0].signal, rows[rows.size - 1].signal)
-  var hypothesis = Hypothesis { signal: 0, background }
-  while hypothesis.signal < strongest + 20 {
-    if not (weakest <= hypothesis.signal <= strongest) {
-      expect not accepted_at(hypothesis, confidence).has(count)
+  var signal: Signal = 0
+  while signal < strongest + 20 {
+    if not (weakest <= signal <= strongest) {
+      expect not accepted(signal, background, confidence).has(count)
     }
 
-    hypothesis = next_tested(hypothesis)
+    signal = next_tested(signal, background)
   }
 }
 
@@ -231,11 +218,11 @@ test "over a measured background, a count only chooses which part of one belt is
   skipped = rows[0].signal.units / 5
   var ranker = Ranker.new(background)
   for step in 0..skipped + rows.size + 2000 by 3 {
-    accepted = ranker.at(Photons.units(5 * step)).accepted_counts(confidence)
+    counts = ranker.at(Photons.units(5 * step)).accepted_counts(confidence)
     if rows.get(step - skipped) is some(row) {
-      expect accepted == row.accepted
+      expect counts == row.accepted
     } else {
-      expect not accepted.has(count)
+      expect not counts.has(count)
     }
   }
 }
