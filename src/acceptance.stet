@@ -5,8 +5,10 @@ import ./fits { Fit, next_fit }
 import ./libm { Libm }
 import ./strengths { Expected, Signal, whole_part }
 
-// The highest is a little over five sigma, and leaves room for probabilities being rounded down.
-pub type Confidence = Probability where 0 < it <= 0.9999999
+// This is a little over five sigma, and leaves room for probabilities being rounded down.
+pub const max_confidence: Probability = 0.9999999
+
+pub type Confidence = Probability where 0 < it <= max_confidence
 
 // The counts from `first` up to `end`, which isn't one of them.
 pub data Counts { first: Size, end: Size }

@@ -40,9 +40,10 @@ test "probabilities that fall short are never passed off as enough" {
   expect tasks.isolated(() => accepted(1, 3.0, 0.9)) fails tasks.StopReport { .. }
 }
 
-type Thousandths = Int where 0 <= it <= 20_000
+// In thousandths of a photon.
+type UpToTwenty = Int where 0 <= it <= 20_000
 
-test "it accepts the same counts as the model" (signal: Thousandths, background: Thousandths) {
+test "it accepts the same counts as the model" (signal: UpToTwenty, background: UpToTwenty) {
   confidence: Confidence = each(0.1, 0.6827, 0.9, 0.95, 0.9973, 0.9999994)
   mean_background = F64(background) / 1000.0
   counts = accepted(Photons.units(signal), mean_background, confidence)
@@ -53,7 +54,7 @@ test "it accepts the same counts as the model" (signal: Thousandths, background:
 type Share = F64 where 0.0 <= it <= 1.0
 
 test "the accepted counts truly hold the confidence, at any mean" (
-  signal: Thousandths,
+  signal: UpToTwenty,
   background: Share,
   drawn: Confidence,
 ) {

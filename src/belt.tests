@@ -133,14 +133,15 @@ test "each row has the counts that the model accepts at its strength" {
   }
 }
 
-type Thousandths = Int where 0 <= it <= 10_000
+// In thousandths of a photon, before they're scaled up.
+type UpToTen = Int where 0 <= it <= 10_000
 
 // A belt is cut off at one strength, for the sake of all those beyond it. So neither of two
 // strengths may rule out a count that the weaker accepts as too high, or the stronger as too low.
 test "nothing beyond a strength that's too faint or too bright accepts the count" (
-  signal: Thousandths,
-  background: Thousandths,
-  gap: Thousandths,
+  signal: UpToTen,
+  background: UpToTen,
+  gap: UpToTen,
   drawn: Confidence,
 ) {
   (scale, gap_scale) = each((1, 1), (30, 3), (1000, 20), (50_000, 200))

@@ -9,18 +9,18 @@ test "the largest and smallest floats lose nothing" {
   expect tiny.divided_by(huge).to_float() == 0.0
 }
 
-type Thousandths = Decimal(3)
+type ThreePlaces = Decimal(3)
 
 test "it agrees with whole numbers of thousandths" (first: i32, second: i32, tenths: u16) {
   (a, b) = (Exact(F64(first) / 1000.0), Exact(F64(second) / 1000.0))
-  expect "{a.plus(b).rounded(3)}" == "{Thousandths.units(Int(first) + second)}"
+  expect "{a.plus(b).rounded(3)}" == "{ThreePlaces.units(Int(first) + second)}"
   expect a.is_over(b) == (first > second)
 
   scale = Int(tenths) + 1
   factor = Exact(F64(scale) / 10.0)
-  plain = Thousandths.units(first)
-  expect Thousandths.read("{a.times(factor).rounded(3)}") == plain.mul_div(scale, 10, :half_up)
-  expect Thousandths.read("{a.divided_by(factor).rounded(3)}") == plain.mul_div(10, scale, :half_up)
+  plain = ThreePlaces.units(first)
+  expect ThreePlaces.read("{a.times(factor).rounded(3)}") == plain.mul_div(scale, 10, :half_up)
+  expect ThreePlaces.read("{a.divided_by(factor).rounded(3)}") == plain.mul_div(10, scale, :half_up)
   expect a.divided_by(factor).is_over(b) == (Int(first) * 10 > Int(second) * scale)
   expect a.divided_by(factor).to_float() == F64(first) / F64(scale * 100)
 }

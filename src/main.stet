@@ -71,7 +71,7 @@ fn run(options: Options) {
   }
 
   confidence = typed_confidence.parse(options.confidence else "0.9") catch e {
-    fail Failure.bad_option("--confidence: {e.reason} (see --help)")
+    fail Failure.bad_option("--confidence: {e.reason()} (see --help)")
   }
 
   known_as = aliases.parse(options.aliases) catch e {

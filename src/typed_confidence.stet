@@ -1,11 +1,16 @@
 // Reads a confidence that may have more decimal places than a Probability does.
 import decimal
-import ./acceptance { Confidence }
+import ./acceptance { Confidence, max_confidence }
 import ./distribution { Probability }
 
-pub table Problem | reason: Str {
-  not_a_number    | "has to be a number"
-  out_of_range    | "has to be above 0 and at most 0.9999999, as in 0.9 for 90%"
+pub type Problem = not_a_number | out_of_range
+
+pub fn Problem.reason(self) -> Text {
+  highest = max_confidence.text().without_trailing_zeros()
+  match self {
+    :not_a_number => "has to be a number"
+    :out_of_range => "has to be above 0 and at most {highest}, as in 0.9 for 90%"
+  }
 }
 
 // Rounds up, so that the accepted counts still hold at least the probability that was typed. It
@@ -18,7 +23,9 @@ pub fn parse(typed: Str) -> Confidence {
   (digits, power) = written.significant()
   dropped = max(-power - Probability.places, 0)
   kept = digits.first_bytes(max(digits.size - dropped, 0))
-  below = "0{kept}".to_int() else fail Problem.out_of_range
+
+  // No digit is kept of 0, or of a number that's under the last place, such as 1e-16.
+  below = if kept.is_empty() { 0 } else { kept.to_int() else fail Problem.out_of_range }
   rounded = i128(below) + if dropped > 0 { 1 } else { 0 }
   units =
     decimal.from_digits(rounded, power + dropped, Probability.places) else fail Problem.out_of_range
