@@ -1,11 +1,10 @@
 import csv
 import ./log_rows { Slip }
+import ./samples { header, nodding_header, sample_row }
 import ./segments { Dwell, Measurements, Status }
 
 type Health = good | bad
 type Pointing = on | off
-
-const header = "target,segment,altitude_km,health,seconds,counts,background,transmission\n"
 
 const no_aliases = aliases.parse([]) catch _ { panic("an empty list is valid") }
 
@@ -168,8 +167,6 @@ table Padding | text: Str {
   tab         | "\t"
 }
 
-const sample_row = "A,s1,38,good,600,7,4,0.8"
-
 // Returns the sample row's file, with more columns put in at these places.
 fn with_columns(added: [(u8, Text)], cell: Str = "1") -> Text {
   var headings = header.trim().split(',').map(heading => "{heading}")
@@ -220,8 +217,6 @@ test "spaces around a quoted cell are ignored too" {
   expect segments_in("{header}A,{before}\"dawn, east\"{after},38,good,600,7,4,0.8")[0].name
     == "dawn, east"
 }
-
-const nodding_header = "target,segment,pointing,altitude_km,health,seconds,counts,transmission\n"
 
 fn nodding_statuses(text: Str) -> List<Status> {
   parse(text, 35.0, :nodding, no_aliases).map(segment => segment.status)

@@ -4,18 +4,25 @@ import shlex
 import server/scenarios { CommandResult, run_command, start_command }
 import ./acceptance
 import ./model
+import ./samples { header, nodding_header }
+import ./segments { Mode }
 
 const flight: [u8] = embed "../examples/flight.csv"
 const flight_report: [u8] = embed "../examples/flight.txt"
 
-const header = "target,segment,altitude_km,health,seconds,counts,background,transmission\n"
 const method = "--area 50 --min-altitude 35"
 
 fn with_tool(scene: fn()) {
   scenarios.run(main, autostart: false, files: [("flight.csv", flight.utf8_lossy())], scene)
 }
 
-fn run_on(rows: Str) -> CommandResult { run_command(method, input: header + rows) }
+// Runs the tool on these rows, under the mode's header, with any options beyond the usual ones.
+fn run_on(rows: Str, mode: Mode = :staring, options: Str = "") -> CommandResult {
+  match mode {
+    :staring => run_command("{method} {options}", input: header + rows)
+    :nodding => run_command("{method} --measure-background {options}", input: nodding_header + rows)
+  }
+}
 
 // Returns the report without its heading.
 fn blocks_in(outcome: CommandResult) -> Text {
@@ -23,7 +30,9 @@ fn blocks_in(outcome: CommandResult) -> Text {
   outcome.stdout.cut_text("\n\n").1 else panic("a blank line follows the heading")
 }
 
-fn blocks_for(rows: Str) -> Text { blocks_in(run_on(rows)) }
+fn blocks_for(rows: Str, mode: Mode = :staring, options: Str = "") -> Text {
+  blocks_in(run_on(rows, mode, options))
+}
 
 fn refused(exit_code: Int, message: Str) -> CommandResult {
   CommandResult { exit_code, stderr: "faint: {message}\n" }
@@ -499,14 +508,6 @@ test "each target's limits and cautions are the model's, for its own usable segm
 const nodding_flight: [u8] = embed "../examples/nodding.csv"
 const nodding_report: [u8] = embed "../examples/nodding.txt"
 
-const nodding_header = "target,segment,pointing,altitude_km,health,seconds,counts,transmission\n"
-
-fn run_nodding(rows: Str) -> CommandResult {
-  run_command("{method} --measure-background", input: nodding_header + rows)
-}
-
-fn nodding_blocks_for(rows: Str) -> Text { blocks_in(run_nodding(rows)) }
-
 test "the example of a nodding flight" with scenarios {
   with_tool(() => {
     expect run_command("{method} --measure-background", input: nodding_flight)
@@ -525,7 +526,7 @@ test "with no photons off source, it takes four on source to make a detection" w
     """
 
   with_tool(() => {
-    expect nodding_blocks_for(rows) == """
+    expect blocks_for(rows, :nodding) == """
       Empty
         segments     2 of 2 used
         time         1000 s on source, 1000 s off
@@ -567,7 +568,7 @@ test "a nodding target with too little time or no light gets no limit" with scen
     """
 
   with_tool(() => {
-    expect nodding_blocks_for(rows) == """
+    expect blocks_for(rows, :nodding) == """
       Only on
         segments  1 of 2 used
         left out  b (bad instrument health)
@@ -632,25 +633,25 @@ test "without the option, a pointing other than off changes nothing" with scenar
 test "a nodding flight's bad data exits with 1, and prints no limits" with scenarios {
   too_many_on = refused(1, "Crab: its counts on source add up to over 10,000 photons")
   with_tool(() => {
-    slew = run_nodding("Crab,a,on,38,good,1000,5,0.8\nCrab,b,slew,38,good,1000,4,0.8")
+    slew = run_on("Crab,a,on,38,good,1000,5,0.8\nCrab,b,slew,38,good,1000,4,0.8", :nodding)
     expect slew.exit_code == 1 and slew.stdout == "" and slew.stderr.ends_with("on line 3\n")
-    expect run_nodding("Crab,a,on,38,good,1000,10001,0.8\nCrab,b,off,38,good,1000,4,")
+    expect run_on("Crab,a,on,38,good,1000,10001,0.8\nCrab,b,off,38,good,1000,4,", :nodding)
       == too_many_on
-    expect run_nodding("Crab,a,on,38,good,1e-200,5,1e-200\nCrab,b,off,38,good,1000,4,")
+    expect run_on("Crab,a,on,38,good,1e-200,5,1e-200\nCrab,b,off,38,good,1000,4,", :nodding)
       == refused(1, "Crab: its exposure isn't between 1e-40 and 1e40 cm² s")
 
     // None of these would get a limit.
-    expect run_nodding("Crab,a,on,38,good,1000,10001,0.8") == too_many_on
-    expect run_nodding("Crab,b,off,38,good,1000,1000001,")
+    expect run_on("Crab,a,on,38,good,1000,10001,0.8", :nodding) == too_many_on
+    expect run_on("Crab,b,off,38,good,1000,1000001,", :nodding)
       == refused(1, "Crab: its counts off source add up to over a million photons")
-    expect run_nodding("Crab,a,on,38,good,1000,5,0\nCrab,b,off,38,good,100,1001,")
+    expect run_on("Crab,a,on,38,good,1000,5,0\nCrab,b,off,38,good,100,1001,", :nodding)
       == refused(1, "Crab: over 10,000 photons are expected from its background")
   })
 }
 
 test "a target with no photons row can't expect too many" with scenarios {
   with_tool(() => {
-    expect nodding_blocks_for("A,a,on,38,good,1000.0004,5,0.8\nA,b,off,38,good,0.1235,1000000,")
+    expect blocks_for("A,a,on,38,good,1000.0004,5,0.8\nA,b,off,38,good,0.1235,1000000,", :nodding)
       .ends_with("1000 s on source, 0.124 s off\n  no limit  too little time off source\n")
   })
 }
@@ -663,7 +664,7 @@ test "a nodding target can get every caution, but none for an opaque off segment
     """
 
   with_tool(() => {
-    expect nodding_blocks_for(rows) == """
+    expect blocks_for(rows, :nodding) == """
       Vela
         segments     3 of 3 used
         time         2000.25 s on source, 4000.5 s off
@@ -690,21 +691,13 @@ test "mean altitudes are weighted by usable seconds, and compared as printed" wi
   rows = "A,a,on,{on_km},good,100,0,0.8\nA,b,off,{off_km},good,9000,0,\n"
     + "A,brief,off,45,good,1,0,\nA,low,on,20,good,9000,0,0.8"
   with_tool(() => {
-    expect nodding_blocks_for(rows).trim_end().cut_text("caution      mean altitude is ").1
+    expect blocks_for(rows, :nodding).trim_end().cut_text("caution      mean altitude is ").1
       == caution
   })
 }
 
 fn alias_options(given: [Text]) -> Text {
   given.map(alias => shlex.join(["--alias", alias])).join(" ")
-}
-
-fn run_aliased(given: [Text], rows: Str) -> CommandResult {
-  run_command("{method} {alias_options(given)}", input: header + rows)
-}
-
-fn run_aliased_nodding(given: [Text], rows: Str) -> CommandResult {
-  run_command("{method} --measure-background {alias_options(given)}", input: nodding_header + rows)
 }
 
 test "a source with two names gets one block, where the first of them appears" with scenarios {
@@ -715,7 +708,7 @@ test "a source with two names gets one block, where the first of them appears" w
     """
 
   with_tool(() => {
-    expect blocks_in(run_aliased(["Tau X-1=Crab"], rows)) == """
+    expect blocks_for(rows, options: alias_options(["Tau X-1=Crab"])) == """
       Crab
         also called  Tau X-1
         segments     2 of 2 used
@@ -747,7 +740,7 @@ test "other names, left-out segments and cautions keep the file's order" with sc
     """
 
   with_tool(() => {
-    expect blocks_in(run_aliased(["Tau X-1=Crab", "M1=Crab"], rows)) == """
+    expect blocks_for(rows, options: alias_options(["Tau X-1=Crab", "M1=Crab"])) == """
       Crab
         also called  M1
         also called  Tau X-1
@@ -807,7 +800,7 @@ test "off segments under any of the names serve the whole target" with scenarios
     """
 
   with_tool(() => {
-    expect blocks_in(run_aliased_nodding(["Crab blank=Crab", "Tau X-1=Crab"], rows)) == """
+    expect blocks_for(rows, :nodding, alias_options(["Crab blank=Crab", "Tau X-1=Crab"])) == """
       Crab
         also called  Tau X-1
         also called  Crab blank
@@ -825,7 +818,7 @@ test "off segments under any of the names serve the whole target" with scenarios
 
 test "a target with no limit still lists its other names" with scenarios {
   with_tool(() => {
-    expect blocks_in(run_aliased(["M1=Crab", "Tau X-1=Crab"], "M1,a,,bad,,,,")) == """
+    expect blocks_for("M1,a,,bad,,,,", options: alias_options(["M1=Crab", "Tau X-1=Crab"])) == """
       Crab
         also called  M1
         segments     0 of 1 used
@@ -838,9 +831,10 @@ test "a target with no limit still lists its other names" with scenarios {
 
 test "an alias can't put its own lines or colors in a report or a message" with scenarios {
   with_tool(() => {
-    blocks = blocks_in(run_aliased(["M\n1\x1b[31m=A\nB\x1b[31m"], "M 1\x1b[31m,a,,bad,,,,"))
+    blocks =
+      blocks_for("M 1\x1b[31m,a,,bad,,,,", options: alias_options(["M\n1\x1b[31m=A\nB\x1b[31m"]))
     expect blocks.starts_with("A B\u{fffd}[31m\n  also called  M 1\u{fffd}[31m\n")
-    message = run_aliased(["A\nB\x1b[31m"], "").stderr
+    message = run_on("", options: alias_options(["A\nB\x1b[31m"])).stderr
     expect message.lines().size == 1 and not message.contains("\x1b")
   })
 }
@@ -854,37 +848,38 @@ test "an alias does nothing unless its OTHER is a target in the file" with scena
 }
 
 test "a segment can't be counted twice by listing it under two names" with scenarios {
-  given: List<Text> = ["M1=Crab", "Tau X-1=Crab"]
+  options = alias_options(["M1=Crab", "Tau X-1=Crab"])
   first = "M1,a,38,good,2000,4,2,0.8\n"
   with_tool(() => {
     for second in ["Crab,a,38,good,2000,4,2,0.8", "Tau X-1,a,,bad,,,,"] {
-      expect run_aliased(given, first + second)
+      expect run_on(first + second, options: options)
         == refused(1, "line 3 repeats the segment on line 2")
     }
 
-    expect run_aliased(given, "Crab,ascent,3,good,,,,\nTau X-1,ascent,3,good,,,,")
+    expect run_on("Crab,ascent,3,good,,,,\nTau X-1,ascent,3,good,,,,", options: options)
       == refused(1, "line 3 repeats the segment on line 2")
-    expect run_aliased(given, first + "Vela,a,,bad,,,,").exit_code == 0
+    expect run_on(first + "Vela,a,,bad,,,,", options: options).exit_code == 0
   })
 }
 
 test "the bounds apply to the whole target, and a refusal gives its NAME" with scenarios {
-  given: List<Text> = ["M1=Crab", "Tau X-1=Crab"]
+  options = alias_options(["M1=Crab", "Tau X-1=Crab"])
   too_many = refused(1, "Crab: its counts or its background add up to over a million photons")
   with_tool(() => {
-    expect run_aliased(given, "M1,a,38,good,1,500000,1,1\nTau X-1,b,38,good,1,500001,1,1")
+    expect run_on("M1,a,38,good,1,500000,1,1\nTau X-1,b,38,good,1,500001,1,1", options: options)
       == too_many
-    expect run_aliased(given, "M1,a,38,good,1,1,500000,1\nTau X-1,b,38,good,1,1,500001,1")
+    expect run_on("M1,a,38,good,1,1,500000,1\nTau X-1,b,38,good,1,1,500001,1", options: options)
       == too_many
-    expect run_aliased(given, "M1,a,38,good,1.5e38,1,1,1\nTau X-1,b,38,good,1.5e38,1,1,1")
+    expect run_on("M1,a,38,good,1.5e38,1,1,1\nTau X-1,b,38,good,1.5e38,1,1,1", options: options)
       == refused(1, "Crab: its exposure isn't between 1e-40 and 1e40 cm² s")
-    expect run_aliased_nodding(
-      given,
+    expect run_on(
       "M1,a,on,38,good,2000,6000,0.8\nTau X-1,b,on,38,good,2000,4001,0.8",
+      :nodding,
+      options,
     ) == refused(1, "Crab: its counts on source add up to over 10,000 photons")
-    expect run_aliased_nodding(given, "M1,a,off,38,good,1,1000000,\nTau X-1,b,off,38,good,1,1,")
+    expect run_on("M1,a,off,38,good,1,1000000,\nTau X-1,b,off,38,good,1,1,", :nodding, options)
       == refused(1, "Crab: its counts off source add up to over a million photons")
-    expect run_aliased_nodding(given, "M1,a,on,38,good,10,1,1\nTau X-1,b,off,38,good,1,1001,")
+    expect run_on("M1,a,on,38,good,10,1,1\nTau X-1,b,off,38,good,1,1001,", :nodding, options)
       == refused(1, "Crab: over 10,000 photons are expected from its background")
   })
 }
@@ -904,8 +899,8 @@ test "a wrong alias exits with 2, whatever the file holds" with scenarios {
   with_tool(() => {
     for (given, message) in mistakes {
       expected = refused(2, "--alias: {message} (see --help)")
-      expect run_aliased(given, "Crab,a,38,good,2000,4,2,0.8") == expected
-      expect run_aliased(given, "Crab,a,38,good,2000,four,2,0.8") == expected
+      expect run_on("Crab,a,38,good,2000,4,2,0.8", options: alias_options(given)) == expected
+      expect run_on("Crab,a,38,good,2000,four,2,0.8", options: alias_options(given)) == expected
       expect run_command("{method} {alias_options(given)}", input: [0xff]) == expected
       expect run_command("{method} {alias_options(given)} missing.csv") == expected
     }
@@ -1007,7 +1002,7 @@ test "altitudes in metres refuse the file, and so does one that's just over 60 k
   with_tool(() => {
     expect run_on("A,ascent,12000,good,100,30,4,0.1\nA,b,38000,good,100,4,4,0.8\n")
       == refused_as_too_high(2)
-    expect run_nodding("A,a,on,60,good,1000,7,0.8\nA,b,off,60.001,good,1000,4,\n")
+    expect run_on("A,a,on,60,good,1000,7,0.8\nA,b,off,60.001,good,1000,4,\n", :nodding)
       == refused_as_too_high(3)
   })
 }
@@ -1053,14 +1048,10 @@ test "closed quotes, 60 km, a bad altitude and a left-out off refuse nothing" wi
   })
 }
 
-fn run_at(confidence: Str, rows: Str) -> CommandResult {
-  run_command("{method} --confidence {confidence}", input: header + rows)
-}
-
 test "a pasted confidence of one sigma or five is rounded up to 15 places" with scenarios {
   row = "A,a,38,good,100,7,4,0.8\n"
   with_tool(() => {
-    one_sigma = run_at("0.6826894921370859", row)
+    one_sigma = run_on(row, options: "--confidence 0.6826894921370859")
     expect blocks_in(one_sigma) == """
       A
         segments     1 of 1 used
@@ -1071,7 +1062,7 @@ test "a pasted confidence of one sigma or five is rounded up to 15 places" with 
 
       """
 
-    five_sigma = run_at("0.9999994266968562", row)
+    five_sigma = run_on(row, options: "--confidence 0.9999994266968562")
     expect blocks_in(five_sigma) == """
       A
         segments     1 of 1 used
@@ -1103,9 +1094,11 @@ test "a confidence with more places acts as the next one up that has 15" (
 
   row = "A,dropout,,bad,,,,"
   with_tool(() => {
-    expected = run_at("{next_up}", row)
+    expected = run_on(row, options: "--confidence {next_up}")
     expect expected.stdout.contains(" {(next_up * 100).text().without_trailing_zeros()}% ")
-    for typed in spellings { expect run_at(typed, row) == expected }
+    for typed in spellings {
+      expect run_on(row, options: "--confidence {typed}") == expected
+    }
   })
 }
 
@@ -1118,8 +1111,8 @@ test "joining two nights with no excess can make a detection, as README.md warns
     """
 
   with_tool(() => {
-    expect nodding_blocks_for(rows).count("signal       at most") == 2
-    expect blocks_in(run_aliased_nodding(["Tau X-1=Crab"], rows))
+    expect blocks_for(rows, :nodding).count("signal       at most") == 2
+    expect blocks_for(rows, :nodding, alias_options(["Tau X-1=Crab"]))
       .contains("4.790 to 27.580 photons")
   })
 }
