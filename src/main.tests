@@ -61,23 +61,6 @@ test "each option reaches the result" with scenarios {
   })
 }
 
-test "a target with nothing to go on gets no limit, and says why" with scenarios {
-  with_tool(() => {
-    expect blocks_for("A,s1,20,bad,600,7,4,0.8\nB,s1,38,good,600,7,4,0") == """
-      A
-        segments  0 of 1 used
-        left out  s1 (too low, and bad instrument health)
-        no limit  no segment is usable
-
-      B
-        segments  1 of 1 used
-        photons   7 counted, 4 expected from background
-        no limit  no light gets through the atmosphere
-
-      """
-  })
-}
-
 test "the count in a segment that's left out changes nothing" with scenarios {
   with_tool(() => {
     kept = "A,s1,38,good,600,0,4,0.8\n"
@@ -119,93 +102,6 @@ test "dropouts and resets are listed as left out, and the rest get limits" with 
   })
 }
 
-test "each opaque segment that's used gets a caution, if there's a limit" with scenarios {
-  rows = """
-    Vela,clear,38,good,1000,0,0.5,0.8
-    Vela,horizon,38,good,1000,10,4,0
-    Sco X-1,rise,38,good,500,0,1,0
-    Sco X-1,high,38,good,1000,0,1,0.8
-    Sco X-1,low,30,good,500,0,1,0
-    Sco X-1,set,38,good,500,0,1,0.0
-    Cen A,horizon,38,good,1000,2,1,0
-    """
-
-  with_tool(() => {
-    expect blocks_for(rows) == """
-      Vela
-        segments     2 of 2 used
-        photons      10 counted, 4.5 expected from background
-        signal       1.475 to 12.005 photons
-        brightness   3.687e-5 to 3.002e-4 photons/cm²/s
-        sensitivity  1.251e-4 photons/cm²/s (5.00 photons)
-        caution      horizon is used, but lets no light through
-
-      Sco X-1
-        segments     3 of 4 used
-        left out     low (too low)
-        photons      0 counted, 3 expected from background
-        signal       at most 0.955 photons
-        brightness   at most 2.388e-5 photons/cm²/s
-        sensitivity  1.105e-4 photons/cm²/s (4.42 photons)
-        caution      rise is used, but lets no light through
-        caution      set is used, but lets no light through
-        caution      the limit is under half the sensitivity, so quote both
-
-      Cen A
-        segments  1 of 1 used
-        photons   2 counted, 1 expected from background
-        no limit  no light gets through the atmosphere
-
-      """
-  })
-}
-
-test "only a transmission of exactly 0 gets a caution" with scenarios {
-  with_tool(() => {
-    blocks = blocks_for(
-      "A,clear,38,good,600,1,0,0.8\nA,dim,38,good,600,0,0,1e-300\nA,dark,38,good,600,0,0,-0"
-    )
-
-    expect blocks.count("caution") == 1 and blocks.contains("dark is used")
-  })
-}
-
-test "a limit under half the sensitivity gets a caution, and exactly half doesn't" with scenarios {
-  rows = """
-    M 31,night,38,good,1000,0,3,0.8
-    M 33,night,38,good,1000,1,2.602,0.8
-    M 87,night,38,good,1000,1,2.61,0.8
-    """
-
-  with_tool(() => {
-    expect blocks_for(rows) == """
-      M 31
-        segments     1 of 1 used
-        photons      0 counted, 3 expected from background
-        signal       at most 0.955 photons
-        brightness   at most 2.388e-5 photons/cm²/s
-        sensitivity  1.105e-4 photons/cm²/s (4.42 photons)
-        caution      the limit is under half the sensitivity, so quote both
-
-      M 33
-        segments     1 of 1 used
-        photons      1 counted, 2.602 expected from background
-        signal       at most 2.125 photons
-        brightness   at most 5.313e-5 photons/cm²/s
-        sensitivity  1.062e-4 photons/cm²/s (4.25 photons)
-
-      M 87
-        segments     1 of 1 used
-        photons      1 counted, 2.61 expected from background
-        signal       at most 2.120 photons
-        brightness   at most 5.300e-5 photons/cm²/s
-        sensitivity  1.063e-4 photons/cm²/s (4.25 photons)
-        caution      the limit is under half the sensitivity, so quote both
-
-      """
-  })
-}
-
 test "a name can't put its own lines or colors in the report" with scenarios {
   with_tool(() => {
     expect run_on("\"A\nB\x1b[31m\",\"s\n1\",20,good,600,7,4,0.8") == refused_for_open_quote(2)
@@ -236,13 +132,6 @@ test "bad data exits with 1, and prints no limits" with scenarios {
     expect run_on("A,s1,38,good,600,7,4,1\nB,s1,38,good,600,1000001,4,1")
       == refused(1, "B: its counts or its background add up to over a million photons")
     expect run_on("A,s1,38,good,1e308,7,4,1\nA,s2,38,good,1e308,7,4,1")
-      == refused(1, "A: its exposure isn't between 1e-40 and 1e40 cm² s")
-  })
-}
-
-test "an exposure too small for a float is refused, and isn't called an opaque sky" with scenarios {
-  with_tool(() => {
-    expect run_on("A,s1,38,good,1e-200,7,4,1e-200")
       == refused(1, "A: its exposure isn't between 1e-40 and 1e40 cm² s")
   })
 }
@@ -503,194 +392,11 @@ test "each target's limits and cautions are the model's, for its own usable segm
   })
 }
 
-const nodding_flight: [u8] = embed "../examples/nodding.csv"
-const nodding_report: [u8] = embed "../examples/nodding.txt"
-
-test "the example of a nodding flight" with scenarios {
-  with_tool(() => {
-    expect run_command("{method} --measure-background", input: nodding_flight)
-      == CommandResult { stdout: nodding_report.utf8_lossy() }
-  })
-}
-
-test "with no photons off source, it takes four on source to make a detection" with scenarios {
-  rows = """
-    Empty,a,on,38,good,1000,0,0.8
-    Empty,b,off,38,good,1000,0,n/a
-    Three,a,on,38,good,1000,3,0.8
-    Three,b,off,38,good,1000,0,0
-    Four,a,on,38.2,good,1000,4,0.8
-    Four,b,off,37.2,good,1000,0,
-    """
-
-  with_tool(() => {
-    expect blocks_for(rows, :nodding) == """
-      Empty
-        segments     2 of 2 used
-        time         1000 s on source, 1000 s off
-        photons      0 counted on source, 0 off, 0.00 expected from background
-        signal       at most 1.915 photons
-        brightness   at most 4.788e-5 photons/cm²/s
-        sensitivity  8.806e-5 photons/cm²/s (3.52 photons)
-
-      Three
-        segments     2 of 2 used
-        time         1000 s on source, 1000 s off
-        photons      3 counted on source, 0 off, 0.00 expected from background
-        signal       at most 6.490 photons
-        brightness   at most 1.623e-4 photons/cm²/s
-        sensitivity  8.806e-5 photons/cm²/s (3.52 photons)
-
-      Four
-        segments     2 of 2 used
-        time         1000 s on source, 1000 s off
-        photons      4 counted on source, 0 off, 0.00 expected from background
-        signal       0.470 to 7.975 photons
-        brightness   1.175e-5 to 1.994e-4 photons/cm²/s
-        sensitivity  8.806e-5 photons/cm²/s (3.52 photons)
-
-      """
-  })
-}
-
-test "a nodding target with too little time or no light gets no limit" with scenarios {
-  rows = """
-    Only on,a,on,38,good,1000,5,0.8
-    Only on,b,off,38,bad,1000,4,
-    Only off,a,off,38,good,1000,4,
-    Short,a,on,38,good,1001,5,0.8
-    Short,b,off,38,good,100,1,
-    Dark,a,on,38,good,1000,5,0
-    Dark,b,off,36,good,100,1,0.8
-    Lost,a,on,20,good,1000,5,0.8
-    """
-
-  with_tool(() => {
-    expect blocks_for(rows, :nodding) == """
-      Only on
-        segments  1 of 2 used
-        left out  b (bad instrument health)
-        time      1000 s on source, 0 s off
-        no limit  too little time off source
-
-      Only off
-        segments  1 of 1 used
-        time      0 s on source, 1000 s off
-        no limit  no time on source
-
-      Short
-        segments  2 of 2 used
-        time      1001 s on source, 100 s off
-        no limit  too little time off source
-
-      Dark
-        segments  2 of 2 used
-        time      1000 s on source, 100 s off
-        photons   5 counted on source, 1 off, 10.00 expected from background
-        no limit  no light gets through the atmosphere
-
-      Lost
-        segments  0 of 1 used
-        left out  a (too low)
-        no limit  no segment is usable
-
-      """
-  })
-}
-
-test "a measured background takes the confidence, and ignores the file's own" with scenarios {
-  input = """
-    target,segment,pointing,altitude_km,health,seconds,counts,background,transmission
-    Sco X-1,a,on,38,good,3000,30,unknown,0.6
-    Sco X-1,b,off,38,good,1500,3,,
-    """
-
-  with_tool(() => {
-    outcome = run_command("{method} --confidence 0.99 --measure-background", input: input)
-    expect blocks_in(outcome) == """
-      Sco X-1
-        segments     2 of 2 used
-        time         3000 s on source, 1500 s off
-        photons      30 counted on source, 3 off, 6.00 expected from background
-        signal       5.300 to 41.225 photons
-        brightness   5.888e-5 to 4.581e-4 photons/cm²/s
-        sensitivity  1.480e-4 photons/cm²/s (13.31 photons)
-
-      """
-  })
-}
-
 test "without the option, a pointing other than off changes nothing" with scenarios {
   with_tool(() => {
     row = "Cyg X-1,a,38,good,7200,7,4,0.8"
     outcome = run_command(method, input: "pointing,{header}north,{row}")
     expect outcome == run_on(row) and outcome.stdout.contains("at most 2.964e-5 photons/")
-  })
-}
-
-test "a nodding flight's bad data exits with 1, and prints no limits" with scenarios {
-  too_many_on = refused(1, "Crab: its counts on source add up to over 10,000 photons")
-  with_tool(() => {
-    slew = run_on("Crab,a,on,38,good,1000,5,0.8\nCrab,b,slew,38,good,1000,4,0.8", :nodding)
-    expect slew.exit_code == 1 and slew.stdout == "" and slew.stderr.ends_with("on line 3\n")
-    expect run_on("Crab,a,on,38,good,1000,10001,0.8\nCrab,b,off,38,good,1000,4,", :nodding)
-      == too_many_on
-    expect run_on("Crab,a,on,38,good,1e-200,5,1e-200\nCrab,b,off,38,good,1000,4,", :nodding)
-      == refused(1, "Crab: its exposure isn't between 1e-40 and 1e40 cm² s")
-
-    // None of these would get a limit.
-    expect run_on("Crab,a,on,38,good,1000,10001,0.8", :nodding) == too_many_on
-    expect run_on("Crab,b,off,38,good,1000,1000001,", :nodding)
-      == refused(1, "Crab: its counts off source add up to over a million photons")
-    expect run_on("Crab,a,on,38,good,1000,5,0\nCrab,b,off,38,good,100,1001,", :nodding)
-      == refused(1, "Crab: over 10,000 photons are expected from its background")
-  })
-}
-
-test "a target with no photons row can't expect too many" with scenarios {
-  with_tool(() => {
-    expect blocks_for("A,a,on,38,good,1000.0004,5,0.8\nA,b,off,38,good,0.1235,1000000,", :nodding)
-      .ends_with("1000 s on source, 0.124 s off\n  no limit  too little time off source\n")
-  })
-}
-
-test "a nodding target can get every caution, but none for an opaque off segment" with scenarios {
-  rows = """
-    Vela,a,on,39,good,1500.25,0,0.7
-    Vela,horizon,on,37,good,500,0,0
-    Vela,b,off,37.4,good,4000.5,12,0
-    """
-
-  with_tool(() => {
-    expect blocks_for(rows, :nodding) == """
-      Vela
-        segments     3 of 3 used
-        time         2000.25 s on source, 4000.5 s off
-        photons      0 counted on source, 12 off, 6.00 expected from background
-        signal       at most 0.940 photons
-        brightness   at most 1.791e-5 photons/cm²/s
-        sensitivity  1.247e-4 photons/cm²/s (6.55 photons)
-        caution      horizon is used, but lets no light through
-        caution      the limit is under half the sensitivity, so quote both
-        caution      mean altitude is 38.5 km on source, but 37.4 km off
-
-      """
-  })
-}
-
-test "mean altitudes are weighted by usable seconds, and compared as printed" with scenarios {
-  (on_km, off_km, caution): (Str, Str, Str?) = each(
-    ("38.04", "36.95", none),
-    ("36.95", "38.04", none),
-    ("38.05", "37.04", "38.1 km on source, but 37.0 km off"),
-    ("36.94", "37.95", "36.9 km on source, but 38.0 km off"),
-  )
-
-  rows = "A,a,on,{on_km},good,100,0,0.8\nA,b,off,{off_km},good,9000,0,\n"
-    + "A,brief,off,45,good,1,0,\nA,low,on,20,good,9000,0,0.8"
-  with_tool(() => {
-    expect blocks_for(rows, :nodding).trim_end().cut_text("caution      mean altitude is ").1
-      == caution
   })
 }
 

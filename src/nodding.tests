@@ -1,5 +1,7 @@
+import server/scenarios { CommandResult, run_command }
+import ./main { blocks_for, blocks_in, method, refused, run_on, with_tool }
 import ./segments { Reading }
-import ./targets { Used }
+import ./targets { Used, usable }
 
 fn on(seconds: F64, counts: Int) -> Reading {
   :on(Dwell { altitude_km: 38.0, seconds, counts }, 0.5)
@@ -49,4 +51,147 @@ test "a target can reach each bound, and go no further" {
 test "times whose sums are too large for a float still have a ratio" {
   nods = nods_of([on(1e308, 0), on(1e308, 0), off(1e308, 1), off(1e308, 2)])
   expect nods.totals().background == :measured(OffSource { counts: 3, ratio: 1.0, expected: 3.0 })
+}
+
+const nodding_flight: [u8] = embed "../examples/nodding.csv"
+const nodding_report: [u8] = embed "../examples/nodding.txt"
+
+test "the example of a nodding flight" with scenarios {
+  with_tool(() => {
+    expect run_command("{method} --measure-background", input: nodding_flight)
+      == CommandResult { stdout: nodding_report.utf8_lossy() }
+  })
+}
+
+test "with no photons off source, it takes four on source to make a detection" with scenarios {
+  rows = """
+    Empty,a,on,38,good,1000,0,0.8
+    Empty,b,off,38,good,1000,0,n/a
+    Three,a,on,38,good,1000,3,0.8
+    Three,b,off,38,good,1000,0,0
+    Four,a,on,38.2,good,1000,4,0.8
+    Four,b,off,37.2,good,1000,0,
+    """
+
+  with_tool(() => {
+    expect blocks_for(rows, :nodding) == """
+      Empty
+        segments     2 of 2 used
+        time         1000 s on source, 1000 s off
+        photons      0 counted on source, 0 off, 0.00 expected from background
+        signal       at most 1.915 photons
+        brightness   at most 4.788e-5 photons/cm²/s
+        sensitivity  8.806e-5 photons/cm²/s (3.52 photons)
+
+      Three
+        segments     2 of 2 used
+        time         1000 s on source, 1000 s off
+        photons      3 counted on source, 0 off, 0.00 expected from background
+        signal       at most 6.490 photons
+        brightness   at most 1.623e-4 photons/cm²/s
+        sensitivity  8.806e-5 photons/cm²/s (3.52 photons)
+
+      Four
+        segments     2 of 2 used
+        time         1000 s on source, 1000 s off
+        photons      4 counted on source, 0 off, 0.00 expected from background
+        signal       0.470 to 7.975 photons
+        brightness   1.175e-5 to 1.994e-4 photons/cm²/s
+        sensitivity  8.806e-5 photons/cm²/s (3.52 photons)
+
+      """
+  })
+}
+
+test "a nodding target with too little time or no light gets no limit" with scenarios {
+  rows = """
+    Only on,a,on,38,good,1000,5,0.8
+    Only on,b,off,38,bad,1000,4,
+    Only off,a,off,38,good,1000,4,
+    Short,a,on,38,good,1001,5,0.8
+    Short,b,off,38,good,100,1,
+    Dark,a,on,38,good,1000,5,0
+    Dark,b,off,36,good,100,1,0.8
+    Lost,a,on,20,good,1000,5,0.8
+    """
+
+  with_tool(() => {
+    expect blocks_for(rows, :nodding) == """
+      Only on
+        segments  1 of 2 used
+        left out  b (bad instrument health)
+        time      1000 s on source, 0 s off
+        no limit  too little time off source
+
+      Only off
+        segments  1 of 1 used
+        time      0 s on source, 1000 s off
+        no limit  no time on source
+
+      Short
+        segments  2 of 2 used
+        time      1001 s on source, 100 s off
+        no limit  too little time off source
+
+      Dark
+        segments  2 of 2 used
+        time      1000 s on source, 100 s off
+        photons   5 counted on source, 1 off, 10.00 expected from background
+        no limit  no light gets through the atmosphere
+
+      Lost
+        segments  0 of 1 used
+        left out  a (too low)
+        no limit  no segment is usable
+
+      """
+  })
+}
+
+test "a measured background takes the confidence, and ignores the file's own" with scenarios {
+  input = """
+    target,segment,pointing,altitude_km,health,seconds,counts,background,transmission
+    Sco X-1,a,on,38,good,3000,30,unknown,0.6
+    Sco X-1,b,off,38,good,1500,3,,
+    """
+
+  with_tool(() => {
+    outcome = run_command("{method} --confidence 0.99 --measure-background", input: input)
+    expect blocks_in(outcome) == """
+      Sco X-1
+        segments     2 of 2 used
+        time         3000 s on source, 1500 s off
+        photons      30 counted on source, 3 off, 6.00 expected from background
+        signal       5.300 to 41.225 photons
+        brightness   5.888e-5 to 4.581e-4 photons/cm²/s
+        sensitivity  1.480e-4 photons/cm²/s (13.31 photons)
+
+      """
+  })
+}
+
+test "a nodding flight's bad data exits with 1, and prints no limits" with scenarios {
+  too_many_on = refused(1, "Crab: its counts on source add up to over 10,000 photons")
+  with_tool(() => {
+    slew = run_on("Crab,a,on,38,good,1000,5,0.8\nCrab,b,slew,38,good,1000,4,0.8", :nodding)
+    expect slew.exit_code == 1 and slew.stdout == "" and slew.stderr.ends_with("on line 3\n")
+    expect run_on("Crab,a,on,38,good,1000,10001,0.8\nCrab,b,off,38,good,1000,4,", :nodding)
+      == too_many_on
+    expect run_on("Crab,a,on,38,good,1e-200,5,1e-200\nCrab,b,off,38,good,1000,4,", :nodding)
+      == refused(1, "Crab: its exposure isn't between 1e-40 and 1e40 cm² s")
+
+    // None of these would get a limit.
+    expect run_on("Crab,a,on,38,good,1000,10001,0.8", :nodding) == too_many_on
+    expect run_on("Crab,b,off,38,good,1000,1000001,", :nodding)
+      == refused(1, "Crab: its counts off source add up to over a million photons")
+    expect run_on("Crab,a,on,38,good,1000,5,0\nCrab,b,off,38,good,100,1001,", :nodding)
+      == refused(1, "Crab: over 10,000 photons are expected from its background")
+  })
+}
+
+test "a target with no photons row can't expect too many" with scenarios {
+  with_tool(() => {
+    expect blocks_for("A,a,on,38,good,1000.0004,5,0.8\nA,b,off,38,good,0.1235,1000000,", :nodding)
+      .ends_with("1000 s on source, 0.124 s off\n  no limit  too little time off source\n")
+  })
 }

@@ -1,3 +1,5 @@
+import server/scenarios
+import ./main { blocks_for, refused, run_on, with_tool }
 import ./segments { Exclusion, Segment }
 import ./targets { dropout, sample, segment_of, sort_into_targets, usable }
 
@@ -68,4 +70,28 @@ test "small segments aren't lost beside a large one, in either order" {
   segments.insert(each(0, 1000), usable(large))
   totals = totals_of(segments)
   expect totals.background.expected() == 500_000.00000001 and totals.clear_seconds == 1e16 + 1000.0
+}
+
+test "a target with nothing to go on gets no limit, and says why" with scenarios {
+  with_tool(() => {
+    expect blocks_for("A,s1,20,bad,600,7,4,0.8\nB,s1,38,good,600,7,4,0") == """
+      A
+        segments  0 of 1 used
+        left out  s1 (too low, and bad instrument health)
+        no limit  no segment is usable
+
+      B
+        segments  1 of 1 used
+        photons   7 counted, 4 expected from background
+        no limit  no light gets through the atmosphere
+
+      """
+  })
+}
+
+test "an exposure too small for a float is refused, and isn't called an opaque sky" with scenarios {
+  with_tool(() => {
+    expect run_on("A,s1,38,good,1e-200,7,4,1e-200")
+      == refused(1, "A: its exposure isn't between 1e-40 and 1e40 cm² s")
+  })
 }
