@@ -8,9 +8,9 @@ type Pointing = on | off
 
 const no_aliases = aliases.parse([]) catch _ { panic("an empty list is valid") }
 
-fn segments_in(text: Str) -> List<Segment> { parse(text, 35.0, :staring, no_aliases) }
+pub fn segments_in(text: Str) -> List<Segment> { parse(text, 35.0, :staring, no_aliases) }
 
-fn refusal(text: Str, mode: Mode = :staring, min_km: Kilometers = 35.0) -> Text {
+pub fn refusal(text: Str, mode: Mode = :staring, min_km: Kilometers = 35.0) -> Text {
   _ = parse(text, min_km, mode, no_aliases) catch e { return "{e}" }
   "accepted"
 }
@@ -93,65 +93,6 @@ test "two targets can share a segment's name, but one can't list it twice" {
     == "line 4 repeats the segment on line 2"
 }
 
-table Space | text: Str {
-  plain     | " "
-  no_break  | "\u{a0}"
-  thin      | "\u{2009}"
-  tab       | "\t"
-  padded    | "  "
-}
-
-table Invisible   | text: Str {
-  nothing         | ""
-  zero_width      | "\u{200b}"
-  soft_hyphen     | "\u{ad}"
-  left_to_right   | "\u{200e}"
-  byte_order_mark | "\u{feff}"
-}
-
-// These differ in case, in an accent, in a superscript or in having a space, which a reader can
-// see.
-table Sample  | text: Str {
-  plain       | "b2 Boo"
-  capital     | "B2 Boo"
-  accented    | "b2 Bo\u{f6}"
-  superscript | "b\u{b2} Boo"
-  joined      | "b2Boo"
-}
-
-// One of the ways that a keyboard, a catalog or a pasted page may write a name.
-data Spelling { sample: Sample, space: Space, invisible: Invisible, is_decomposed: Bool }
-
-fn Spelling.typed(self) -> Text {
-  letters = @sample.text.replace("\u{f6}", if @is_decomposed { "o\u{308}" } else { "\u{f6}" })
-  " {letters} ".char_list().map(char => "{char}").join(@invisible.text).replace(" ", @space.text)
-}
-
-test "a name is read as it looks, however it was typed" (target: Spelling, name: Spelling) {
-  segment = segments_in("{header}{target.typed()},{name.typed()},38,good,600,7,4,0.8")[0]
-  expect (segment.target, segment.name) == (target.sample.text, name.sample.text)
-}
-
-test "a segment is a repeat exactly when its names look the same" (
-  first: Spelling,
-  second: Spelling,
-) {
-  (before, after) = each(("A,", ""), ("", ",s1"))
-  rows = [first, second].map(name => "{before}{name.typed()}{after},38,good,600,7,4,0.8\n")
-  expect refusal(header + rows.join(""))
-    == if first.sample == second.sample {
-      "line 3 repeats the segment on line 2"
-    } else {
-      "accepted"
-    }
-}
-
-test "a name with nothing to see is blank" (space: Space, invisible: Invisible) {
-  blank = "{invisible.text}{space.text}{invisible.text}"
-  (names, column) = each(("{blank},s1", "target"), ("A,{blank}", "segment"))
-  expect refusal("{header}{names},38,good,600,7,4,0.8") == "{column}: can't be blank, on line 2"
-}
-
 test "two extra columns can have the same name" {
   text = "target,segment,altitude_km,health,seconds,counts,background,error,transmission,error\n"
     + "A,s1,38,good,600,7,4,0.2,0.8,0.01\n"
@@ -192,33 +133,7 @@ test "a column that's used can't appear twice" (place: u8, first: Padding, secon
   }
 }
 
-test "broken CSV is refused at its own line, even after good rows" {
-  (row, kind): (Str, csv.ErrorKind) = each(
-    ("A,s2,38,good,600,7,4", :wrong_cell_count),
-    ("A,s2,38,good,600,7,4,0.8,9", :wrong_cell_count),
-    ("A,s2,38,good,600,7,4,\"0.8", :unclosed_quote),
-    ("A,\"s2,38,good,600,7,4,0.8\n{sample_row}\n", :unclosed_quote),
-    ("A,s\"2,38,good,600,7,4,0.8", :bare_quote),
-    ("A,\"s\"2,38,good,600,7,4,0.8", :text_after_quote),
-    ("A,s2,38,good,600,7,4,0.8\r", :bare_cr),
-  )
-
-  expect refusal("{header}\"B, C\",s1,38,good,600,7,4,0.8\r\n\n{row}")
-    == "{csv.ParseError { line: 4, kind }}"
-}
-
-test "spaces around a quoted cell are ignored too" {
-  (before, after) = each((" ", ""), ("", " "), ("\t ", " \t"))
-  quoted = [header.trim(), sample_row].map(line => {
-    line.split(',').map(cell => "{before}\"{cell}\"{after}").join(",")
-  })
-
-  expect segments_in(quoted.join("\n")) == segments_in(header + sample_row)
-  expect segments_in("{header}A,{before}\"dawn, east\"{after},38,good,600,7,4,0.8")[0].name
-    == "dawn, east"
-}
-
-fn nodding_statuses(text: Str) -> List<Status> {
+pub fn nodding_statuses(text: Str) -> List<Status> {
   parse(text, 35.0, :nodding, no_aliases).map(segment => segment.status)
 }
 
@@ -271,51 +186,6 @@ test "a staring flight can't have two pointing columns, even if every segment is
   row = each("{sample_row},off,north", "{sample_row},on,off", "A,s1,,bad,,,,,,")
   expect refusal("{above}{header.trim()},pointing, pointing\n\n{row}")
     == "two columns are named pointing, on line {line}"
-}
-
-// What someone may type in a cell that can hold any text.
-table Remark        | typed: Str      | is_closed: Bool {
-  plain             | `clear`         | true
-  comma             | `"clear, calm"` | true
-  inches            | `"a 5"" drift"` | true
-  quoted_ditto      | `""""`          | true
-  padded            | ` "clear" `     | true
-  ditto             | `"`             | false
-  padded_ditto      | ` " `           | false
-  unfinished        | `"clear, and`   | false
-  unfinished_inches | `"a 5""`        | false
-}
-
-// The remark goes in place of the ?, and the line's number in place of the #.
-table LineKind      | pattern: Str {
-  empty             | ""
-  note              | "A,#,38,good,600,7,4,0.8,?"
-  target            | "?,#,38,good,600,7,4,0.8,"
-  left_out_note     | "A,#,3,good,,,,,?"
-  left_out_seconds  | "A,#,3,good,?,,,,"
-  left_out_altitude | "A,#,?,bad,,,,,"
-}
-
-test "each line that isn't empty is one segment, unless a quote is left open on some line" (
-  heading: Remark,
-  lines: List<(LineKind, Remark, csv.LineEnding)>,
-  last_ending: csv.LineEnding?,
-) {
-  var text = "{header.trim()},{heading.typed}\nA,2,38,good,600,7,4,0.8,"
-  var filled: List<Text> = ["2"], left_open: List<Int> = if heading.is_closed { [] } else { [1] }
-  for index, (kind, remark, ending) in lines {
-    number = index + 3
-    text.add(ending.text() + kind.pattern.replace("#", "{number}").replace("?", remark.typed))
-    if kind == :empty { continue }
-    filled.push("{number}")
-    if not remark.is_closed { left_open.push(number) }
-  }
-
-  if last_ending is some(ending) { text.add(ending.text()) }
-  match left_open.first() {
-    some(number) => expect refusal(text) == "a quote isn't closed, on line {number}"
-    none => expect segments_in(text).map(segment => segment.name) == filled
-  }
 }
 
 // A file with these columns can be read in either mode.

@@ -1,7 +1,6 @@
 // These tests run the real main, and the real C code, on a simulated machine.
 import csv
 import server/scenarios { CommandResult, run_command, start_command }
-import ./model
 import ./samples { header, nodding_header }
 import ./segments { Mode }
 
@@ -34,10 +33,6 @@ pub fn blocks_for(rows: Str, mode: Mode = :staring, options: Str = "") -> Text {
 
 pub fn refused(exit_code: Int, message: Str) -> CommandResult {
   CommandResult { exit_code, stderr: "faint: {message}\n" }
-}
-
-fn refused_for_open_quote(line: Int) -> CommandResult {
-  refused(1, "a quote isn't closed, on line {line}")
 }
 
 test "the example flight, from a file or from standard input" with scenarios {
@@ -102,27 +97,6 @@ test "dropouts and resets are listed as left out, and the rest get limits" with 
   })
 }
 
-test "a name can't put its own lines or colors in the report" with scenarios {
-  with_tool(() => {
-    expect run_on("\"A\nB\x1b[31m\",\"s\n1\",20,good,600,7,4,0.8") == refused_for_open_quote(2)
-    blocks = blocks_for("\"A\rB\x1b[31m\",\"s\r1\",20,good,600,7,4,0.8")
-    expect blocks.lines().size == 4 and not blocks.contains("\x1b") and not blocks.has('\r')
-    cautioned = blocks_for("A,s1,38,good,600,1,0,0.8\nA,\"s\r2\x1b[31m\",38,good,600,0,0,0")
-    expect cautioned.lines().size == 7
-      and not cautioned.contains("\x1b")
-      and not cautioned.has('\r')
-  })
-}
-
-test "names that look the same don't split a target or hide a repeated segment" with scenarios {
-  with_tool(() => {
-    cells = "38,good,600,7,4,0.8\n"
-    expect blocks_for("Cyg X-1,s1,{cells}Cyg\u{a0}X-1,s2,{cells}").contains("1.390 to 13.505")
-    expect run_on("A,mont\u{e9}e,{cells}A,monte\u{301}e,{cells}")
-      == refused(1, "line 3 repeats the segment on line 2")
-  })
-}
-
 test "bad data exits with 1, and prints no limits" with scenarios {
   with_tool(() => {
     expect run_on("") == refused(1, "there are no segments")
@@ -156,70 +130,6 @@ test "a reader that goes away ends the tool with 141" with scenarios {
     process = start_command("flight.csv {method}")
     process.close_output()
     expect process.wait_for_exit(1m) == 141
-  })
-}
-
-type Star = vela | crab
-type Height = below | at_minimum | above
-type Few = Int where 0 <= it <= 6
-type Quarters = Int where 0 <= it <= 4
-
-data Observation {
-  star: Star,
-  height: Height,
-  is_healthy: Bool,
-  minutes: u8,
-  counts: Few,
-  background: Quarters,
-  transmission: Quarters,
-}
-
-type Flight = List<Observation> where 1 <= it.size <= 5
-
-fn Observation.is_usable(self) -> Bool { @is_healthy and @height != :below }
-fn Observation.seconds(self) -> Int { 60 * Int(@minutes) + 1 }
-
-fn Observation.measured(self) -> Text {
-  "{@seconds()},{@counts},{F64(@background) / 4.0},{F64(@transmission) / 4.0}"
-}
-
-fn Observation.row(self, name: Int, measured: Str) -> Text {
-  altitude = ["34.99", "35", "41"][Int(@height)]
-  health = if @is_healthy { "good" } else { "bad" }
-  "{@star.name},s{name},{altitude},{health},{measured}\n"
-}
-
-type Cell = empty | whole(Int) | float(F64) | quoted(Text)
-
-fn Cell.typed(self) -> Text {
-  match self {
-    :empty => ""
-    :whole(number) => "{number}"
-    :float(number) => "{number}"
-    :quoted(text) => "\"" + text.replace("\"", "\"\"") + "\""
-  }
-}
-
-test "nothing that a left-out segment measured changes the output, if it stays on its line" (
-  observations: Flight,
-  other_cells: [[Cell; 4]; 5],
-) with scenarios {
-  set_time_limit(120s)
-  var seen = "", imagined = List<Text>()
-  for index, observation in observations {
-    own = observation.measured()
-    other = other_cells[index].map(cell => cell.typed()).join(",")
-    seen.add(observation.row(index, own))
-    imagined.push(observation.row(index, if observation.is_usable() { own } else { other }))
-  }
-
-  with_tool(() => {
-    outcome = run_on(seen)
-    expect outcome.exit_code == 0
-    expect run_on(imagined.join("")) == match imagined.find_where(row => row.count("\n") > 1) {
-      some(index) => refused_for_open_quote(index + 2)
-      none => outcome
-    }
   })
 }
 
@@ -257,7 +167,7 @@ test "a left-out segment's reason comes from its altitude and health alone" with
 }
 
 // Expects the file to be refused for a cell in this row, which follows a dropout and a valid row.
-fn expect_refused(row: Str, column: Str) {
+pub fn expect_refused(row: Str, column: Str) {
   outcome = run_on("Crab,dropout,,bad,,,,\nCrab,dawn,38,good,600,2,1,0.8\n{row}\n")
   expect outcome.exit_code == 1 and outcome.stdout == ""
   expect outcome.stderr.starts_with("faint: {column}: ")
@@ -311,115 +221,11 @@ test "each column has to be there once, even if every segment is left out" with 
   })
 }
 
-// Returns the numbers on the line that has this label. An upper limit starts at 0.
-fn numbers_in(block: Str, label: Str) -> List<F64> {
-  line = block.lines().first_where(line => line.starts_with("  {label} ")) else return []
-  line.replace("at most", "0").words().filter_map(word => word.to_float())
-}
-
-fn expect_limits(block: Str, counts: Int, background: F64, cm2_seconds: F64, confidence: F64) {
-  [lower, upper] = numbers_in(block, "signal") else panic("no interval in {block}")
-  expect block.contains("at most") == (lower == 0.0)
-  expect lower == 0.0 or not model.accepted(lower, background, confidence).has(counts)
-  expect not model.accepted(upper, background, confidence).has(counts)
-  expect model.accepted(upper - 0.005, background, confidence).has(counts)
-  expect model.accepted(lower + 0.005, background, confidence).has(counts)
-    or (lower == 0.0 and model.accepted(0.0, background, confidence).has(counts))
-
-  // Four digits, rounded outward. The last factor only allows for this test's own rounding.
-  [faintest, brightest] = numbers_in(block, "brightness") else panic("no brightness in {block}")
-  expect lower * 0.999 <= faintest * cm2_seconds <= lower * (1.0 + 1e-14)
-  expect upper * 1.001 >= brightest * cm2_seconds >= upper * (1.0 - 1e-14)
-}
-
-// Expects just the right cautions after the sensitivity, which are worked out from what's printed.
-fn expect_cautions(block: Str, observations: Flight, star: Star) {
-  var expected = List<Text>()
-  for index, observation in observations {
-    if observation.star == star and observation.is_usable() and observation.transmission == 0 {
-      expected.push("s{index} is used, but lets no light through")
-    }
-  }
-
-  if 2.0 * numbers_in(block, "signal")[1] < numbers_in(block.replace("(", ""), "sensitivity")[1] {
-    expected.push("the limit is under half the sensitivity, so quote both")
-  }
-
-  expect block.count("caution") == expected.size
-  expect block.trim_end()
-    .ends_with(" photons)" + expected.map(text => "\n  caution      {text}").join(""))
-}
-
-test "each target's limits and cautions are the model's, for its own usable segments" (
-  observations: Flight,
-  area: u16,
-  is_strict: Bool,
-) with scenarios {
-  set_time_limit(120s)
-  area_cm2 = (F64(area) + 1.0) / 8.0
-  confidence = if is_strict { 0.95 } else { 0.6827 }
-  var input = "{header}"
-  for index, observation in observations {
-    input.add(observation.row(index, observation.measured()))
-  }
-
-  with_tool(() => {
-    outcome =
-      run_command("--area {area_cm2} --min-altitude 35 --confidence {confidence}", input: input)
-    expect outcome.exit_code == 0
-    blocks = outcome.stdout.split_text("\n\n").list()[1..]
-    stars = observations.group_by(observation => observation.star).entry_list()
-    expect blocks.size == stars.size
-    for index, star in stars {
-      block = blocks[index]
-      usable = star.value.filter(observation => observation.is_usable())
-      expect block.starts_with("{star.key.name}\n")
-      expect numbers_in(block, "segments") == [F64(usable.size), F64(star.value.size)]
-      expect block.count("left out") == star.value.size - usable.size
-
-      counts = usable.sum(observation => Int(observation.counts))
-      background = F64(usable.sum(observation => Int(observation.background))) / 4.0
-      light = usable.sum(observation => observation.seconds() * observation.transmission)
-      expect usable.is_empty() or numbers_in(block, "photons") == [F64(counts), background]
-      expect block.contains("no limit") == (light == 0)
-      if light > 0 {
-        expect_limits(block, counts, background, area_cm2 * F64(light) / 4.0, confidence)
-        expect_cautions(block, observations, star.key)
-      } else {
-        expect not block.contains("caution")
-      }
-    }
-  })
-}
-
 test "without the option, a pointing other than off changes nothing" with scenarios {
   with_tool(() => {
     row = "Cyg X-1,a,38,good,7200,7,4,0.8"
     outcome = run_command(method, input: "pointing,{header}north,{row}")
     expect outcome == run_on(row) and outcome.stdout.contains("at most 2.964e-5 photons/")
-  })
-}
-
-test "ditto marks refuse the file, and don't swallow the segments between them" with scenarios {
-  in_notes = """
-    target,segment,altitude_km,health,seconds,counts,background,transmission,note
-    A,a,38,good,100,2,2,0.8,clear
-    A,b,38,good,100,2,2,0.8,"
-    A,c,38,good,100,12,2,0.8,"
-
-    """
-
-  in_left_out_rows = header + """
-    A,a,38,good,100,2,2,0.8
-    A,x,3,good,",,,
-    A,c,38,good,100,12,2,0.8
-    A,y,3,good,",,,
-
-    """
-
-  input = each(in_notes, in_left_out_rows)
-  with_tool(() => {
-    expect run_command(method, input: input) == refused_for_open_quote(3)
   })
 }
 
