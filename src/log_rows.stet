@@ -11,8 +11,8 @@ const max_altitude_km = 60.0
 // One line of the log. Its names are as they were typed, and it has met no alias yet.
 pub data Row { line: Int, typed_target: Name, typed_name: Name, status: Status }
 
-type Health = good | bad
-type Pointing = on | off
+pub type Health = good | bad
+pub type Pointing = on | off
 
 // A row is read in parts, since only its Entry always has to be valid.
 data Entry { target: Name, segment: Name, health: Health }

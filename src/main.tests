@@ -1,7 +1,7 @@
 // These tests run the real main, and the real C code, on a simulated machine.
 import csv
 import server/scenarios { CommandResult, run_command, start_command }
-import ./samples { header, nodding_header }
+import ./samples { faulty_measurements, header, nodding_header, unknown_altitudes }
 import ./segments { Mode }
 
 const flight: [u8] = embed "../examples/flight.csv"
@@ -133,20 +133,6 @@ test "a reader that goes away ends the tool with 141" with scenarios {
   })
 }
 
-// Each of these has one missing or invalid measurement, in the column that's named beside it.
-const faulty_measurements: List<(Text, Text)> = [
-  (",7,4,0.8", "seconds"),
-  ("0,7,4,0.8", "seconds"),
-  ("600,,4,0.8", "counts"),
-  ("600,-999,4,0.8", "counts"),
-  ("600,7,,0.8", "background"),
-  ("600,7,NaN,0.8", "background"),
-  ("600,7,4,", "transmission"),
-  ("600,7,4,n/a", "transmission"),
-]
-
-const unknown_altitudes: List<Text> = ["", "no fix", "20 km", "NaN", "inf", "-inf", "-1e999"]
-
 test "a left-out segment's reason comes from its altitude and health alone" with scenarios {
   var reasons: List<(Text, Text)> = [
     ("34.99,good", "too low"),
@@ -207,28 +193,6 @@ test "a left-out segment still needs its own names, a health and all its cells" 
   })
 }
 
-test "each column has to be there once, even if every segment is left out" with scenarios {
-  with_tool(() => {
-    for column in header.trim().split(',') {
-      expect run_command(method, input: header.replace(column, "x") + "A,s1,,bad,,,,") == refused(
-        1,
-        "{column}: there's no column with this name (no field matches 'x'), on line 2",
-      )
-
-      expect run_command(method, input: "{header.trim()},{column}\nA,s1,,bad,,,,,")
-        == refused(1, "two columns are named {column}")
-    }
-  })
-}
-
-test "without the option, a pointing other than off changes nothing" with scenarios {
-  with_tool(() => {
-    row = "Cyg X-1,a,38,good,7200,7,4,0.8"
-    outcome = run_command(method, input: "pointing,{header}north,{row}")
-    expect outcome == run_on(row) and outcome.stdout.contains("at most 2.964e-5 photons/")
-  })
-}
-
 fn refused_as_too_high(line: Int) -> CommandResult {
   refused(1, "altitude_km: has to be at most 60 km, on line {line}")
 }
@@ -239,22 +203,6 @@ test "altitudes in metres refuse the file, and so does one that's just over 60 k
       == refused_as_too_high(2)
     expect run_on("A,a,on,60,good,1000,7,0.8\nA,b,off,60.001,good,1000,4,\n", :nodding)
       == refused_as_too_high(3)
-  })
-}
-
-test "blank sky refuses the file if --measure-background is forgotten" with scenarios {
-  input = """
-    target,segment,altitude_km,health,seconds,counts,background,transmission,pointing
-    A,a,38,good,1000,15,4,0.8,on
-    A,b,38,good,3000,12,12,0.8,off
-
-    """
-
-  with_tool(() => {
-    expect run_command(method, input: input)
-      == refused(1, "pointing: is off, which needs --measure-background, on line 3")
-    expect blocks_in(run_command("{method} --measure-background", input: input))
-      .contains("1.171e-4 to 4.669e-4")
   })
 }
 
