@@ -202,6 +202,9 @@ test "a segment can't be counted twice by listing it under two names" with scena
 
     expect run_on("Crab,ascent,3,good,,,,\nTau X-1,ascent,3,good,,,,", options: options)
       == refused(1, "line 3 repeats the segment on line 2")
+    night = "Crab,night,38,good,1000,3,2,0.8"
+    expect run_on("Crab,ascent,3,good,,,,\n{night}\nTau X-1,ascent,3,good,,,,", options: options)
+      == refused(1, "line 4 repeats the segment on line 2")
     expect run_on(first + "Vela,a,,bad,,,,", options: options).exit_code == 0
   })
 }

@@ -1,3 +1,5 @@
+import server/scenarios { run_command }
+import ./main { blocks_in, method, with_tool }
 import ./samples { header }
 import ./segments { Status }
 
@@ -23,4 +25,27 @@ test "two targets can share a segment's name, but one can't list it twice" {
   expect segments_in(header + rows).size == 2
   expect refusal(header + rows + "A ,s1,39,good,60,1,1,0.8")
     == "line 4 repeats the segment on line 2"
+}
+
+test "a spreadsheet's log is read, with its odd spacing, columns and line endings" with scenarios {
+  lines = [
+    "\u{feff}counts, error, health, target, transmission, segment, background, error, seconds, altitude_km",
+    "4.00, 2, good, Her X-1, 0.7, dusk, 1.5, 0.1, 1.8e3, 37.5",
+    "",
+    "30, 5, good, \"Her X-1\", 0.2, climb, 9, 0.4, 600, 22",
+    "1.10e+01, 3, good, Her X-1, 0.85, dawn, 2.5, 0.2, 2400, 39",
+  ]
+
+  with_tool(() => {
+    expect blocks_in(run_command(method, input: lines.join("\r\n"))) == """
+      Her X-1
+        segments     2 of 3 used
+        left out     climb (too low)
+        photons      15 counted, 4 expected from background
+        signal       5.480 to 18.525 photons
+        brightness   3.321e-5 to 1.123e-4 photons/cm²/s
+        sensitivity  2.922e-5 photons/cm²/s (4.82 photons)
+
+      """
+  })
 }

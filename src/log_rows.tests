@@ -1,6 +1,6 @@
 import server/scenarios { run_command }
 import ./flight_log { refusal, segments_in }
-import ./main { blocks_in, expect_refused, method, refused, run_on, with_tool }
+import ./main { blocks_for, blocks_in, expect_refused, method, refused, run_on, with_tool }
 import ./samples { faulty_measurements, header, nodding_header }
 
 test "a cell that's out of range is refused, with its line and column" {
@@ -22,6 +22,18 @@ test "a cell that's out of range is refused, with its line and column" {
 
   expect segments_in(header + row) fails csv.RecordError { line: 2, .. }
   expect refusal(header + row).contains(column)
+}
+
+test "only some ways of writing a whole count with a point are read" with scenarios {
+  with_tool(() => {
+    for typed in ["15.00", "1.50e+01"] {
+      expect blocks_for("A,a,38,good,100,{typed},4,0").contains("15 counted")
+    }
+
+    for typed in ["15.000", "1.5e1", "1.50E+01"] {
+      expect_refused("A,b,38.000,good,100.000,{typed},4.000,0.800", "counts")
+    }
+  })
 }
 
 test "any other invalid cell refuses a nodding flight" {

@@ -64,6 +64,14 @@ test "each option reaches the result" with scenarios {
   })
 }
 
+test "a repeated option takes its last value" with scenarios {
+  with_tool(() => {
+    overridden = "--area 10 --min-altitude 20 --confidence 0.5"
+    expect run_command("{overridden} {method} --confidence 0.9 flight.csv")
+      == CommandResult { stdout: flight_report.utf8_lossy() }
+  })
+}
+
 test "bad data exits with 1, and prints no limits" with scenarios {
   with_tool(() => {
     expect run_on("") == refused(1, "there are no segments")

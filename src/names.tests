@@ -71,6 +71,33 @@ test "names that look the same don't split a target or hide a repeated segment" 
   })
 }
 
+test "a hyphen that only looks the same makes another name" with scenarios {
+  rows = """
+    Cyg X-1,a,38,good,1000,3,1,0.8
+    Cyg X\u{2010}1,a,38,good,1000,2,1,0.8
+    Cyg X-1\u{200b},b,38,good,1000,5,2,0.8
+    """
+
+  with_tool(() => {
+    expect blocks_for(rows) == """
+      Cyg X-1
+        segments     2 of 2 used
+        photons      8 counted, 3 expected from background
+        signal       1.505 to 10.995 photons
+        brightness   1.881e-5 to 1.375e-4 photons/cm²/s
+        sensitivity  5.522e-5 photons/cm²/s (4.42 photons)
+
+      Cyg X\u{2010}1
+        segments     1 of 1 used
+        photons      2 counted, 1 expected from background
+        signal       at most 4.915 photons
+        brightness   at most 1.229e-4 photons/cm²/s
+        sensitivity  8.192e-5 photons/cm²/s (3.28 photons)
+
+      """
+  })
+}
+
 test "a name can't put its own lines or colors in the report" with scenarios {
   with_tool(() => {
     blocks = blocks_for("\"A\rB\x1b[31m\",\"s\r1\",20,good,600,7,4,0.8")

@@ -1,7 +1,7 @@
 import server/scenarios { CommandResult, run_command }
 import ./main { blocks_for, blocks_in, method, refused, run_on, with_tool }
 import ./segments { Reading }
-import ./targets { Used, usable }
+import ./targets { Used }
 
 fn on(seconds: F64, counts: Int) -> Reading {
   :on(Dwell { altitude_km: 38.0, seconds, counts }, 0.5)
@@ -193,5 +193,36 @@ test "a target with no photons row can't expect too many" with scenarios {
   with_tool(() => {
     expect blocks_for("A,a,on,38,good,1000.0004,5,0.8\nA,b,off,38,good,0.1235,1000000,", :nodding)
       .ends_with("1000 s on source, 0.124 s off\n  no limit  too little time off source\n")
+  })
+}
+
+test "times and altitudes count as the decimals that were typed, and halves round up"
+    with scenarios {
+  rows = """
+    Edge,a,on,38,good,0.1,3,0
+    Edge,b,on,38,good,0.2,2,0
+    Edge,c,off,38,good,0.03,1,
+    Half,a,on,38.05,good,1000,4,0.8
+    Half,b,off,37,good,8000,1,
+    """
+
+  with_tool(() => {
+    expect blocks_for(rows, :nodding) == """
+      Edge
+        segments  3 of 3 used
+        time      0.3 s on source, 0.03 s off
+        photons   5 counted on source, 1 off, 10.00 expected from background
+        no limit  no light gets through the atmosphere
+
+      Half
+        segments     2 of 2 used
+        time         1000 s on source, 8000 s off
+        photons      4 counted on source, 1 off, 0.13 expected from background
+        signal       1.310 to 8.385 photons
+        brightness   3.275e-5 to 2.097e-4 photons/cm²/s
+        sensitivity  6.699e-5 photons/cm²/s (2.68 photons)
+        caution      mean altitude is 38.1 km on source, but 37.0 km off
+
+      """
   })
 }

@@ -89,3 +89,10 @@ test "a staring flight can't have two pointing columns, even if every segment is
   expect refusal("{above}{header.trim()},pointing, pointing\n\n{row}")
     == "two columns are named pointing, on line {line}"
 }
+
+test "two pointing columns that agree still exit with 1, at the header's line" with scenarios {
+  with_tool(() => {
+    expect run_command(method, input: "\n\n{header.trim()},pointing,pointing\n{sample_row},on,on\n")
+      == refused(1, "two columns are named pointing, on line 3")
+  })
+}

@@ -95,3 +95,13 @@ test "an exposure too small for a float is refused, and isn't called an opaque s
       == refused(1, "A: its exposure isn't between 1e-40 and 1e40 cm² s")
   })
 }
+
+test "a later target that's out of range refuses the whole file, by its own name" with scenarios {
+  with_tool(() => {
+    crab = "Crab,a,38,good,100,500000,4,0.8\nCrab,b,38,good,100,500001,4,0.8"
+    expect run_on("Vela,a,38,good,100,7,4,0.8\n{crab}")
+      == refused(1, "Crab: its counts or its background add up to over a million photons")
+    expect run_on("Vela,a,38,good,1000,7,4,0\nCrab,a,38,good,1e-200,7,4,1e-200")
+      == refused(1, "Crab: its exposure isn't between 1e-40 and 1e40 cm² s")
+  })
+}
