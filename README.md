@@ -273,12 +273,12 @@ Besides what's named above:
 - Which cautions a target gets.
 - Whole reports for small generated flights, against the model, and with other left-out cells.
 - Whole reports with aliases, against the same log edited by hand, and with the aliases reversed.
-- The built program, by test/reference.py, up to 50,000 photons. It checks intervals and brightness
+- The built program, by test/known_background.py, up to 50,000 photons. It checks intervals and brightness
   in 40-digit arithmetic, and the sensitivity against a belt of its own in floats. slow/extremes.sh
   runs it at a million photons, with `PROGRAM` set to the built program.
 - With a measured background, how often an empty field is detected, over a range of true rates, time
   ratios and confidences. The chances are compared with a slow model up to about 2,000 photons, and
-  the accepted counts, intervals and sensitivity for faint targets. test/nodding.py checks the built
+  the accepted counts, intervals and sensitivity for faint targets. test/measured_background.py checks the built
   program's intervals up to 1,750 photons, and slow/extremes.sh runs it at the bounds. That script
   takes about a quarter of an hour in all.
 - Reading the options, including the rounding of generated confidences, and which rows and options

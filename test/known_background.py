@@ -1,5 +1,5 @@
 #!/usr/bin/env python3
-"""Checks the built program, $PROGRAM, against the construction done in 40-digit arithmetic.
+"""Checks the built program, $PROGRAM, on a known background, in 40-digit arithmetic.
 
 Each end of an interval has to reject the count, and the tested strength just inside has to accept
 it. Each brightness has to be its end over the exposure, rounded outward. The sensitivity has to be
@@ -9,14 +9,11 @@ A limit has to have a caution exactly when it's under half the sensitivity.
 Arguments such as 7,4,0.9 (count, background, confidence) replace the usual cases.
 """
 import math
-import os
 import re
-import subprocess
-import sys
-from concurrent.futures import ProcessPoolExecutor
-from decimal import Decimal, getcontext
+from decimal import Decimal
 
-getcontext().prec = 40
+from common import EXPOSURE, FIRST, SECOND, check_cases, run_program
+from common import brightness_faults, caution_faults, ends, last_place, log_probability, slack, step
 
 CASES = [
     "7,4,0.9",
@@ -30,9 +27,6 @@ CASES = [
     "12,17.25,0.3",
     "520,400,0.9999999",
 ]
-
-# In cm² s, for the flight in `report`.
-EXPOSURE = Decimal("47.3") * (600 * Decimal("0.8") + 1750 * Decimal("0.37"))
 
 
 def accepts(count, signal, background, confidence):
@@ -53,12 +47,6 @@ def accepts(count, signal, background, confidence):
             outranking += weight
         weight *= mean / (n + 1)
     return outranking / total < confidence
-
-
-def log_probability(count, mean):
-    if mean == 0:
-        return -math.inf if count else 0
-    return count * math.log(mean) - mean - math.lgamma(count + 1)
 
 
 def accepted(mean, background, confidence):
@@ -105,35 +93,14 @@ def mean_upper_limit(background, confidence):
 
 
 def report(count, background, confidence):
+    early, late, half = count // 3, count - count // 3, background / 2
     flight = (
         "target,segment,altitude_km,health,seconds,counts,background,transmission\n"
-        f"A,s1,38,good,600,{count // 3},{background / 2},0.8\n"
+        f"A,s1,38,good,{FIRST.seconds},{early},{half},{FIRST.transmission}\n"
         "A,s2,31,good,900,77,5,0.2\n"
-        f"A,s3,36,good,1750,{count - count // 3},{background / 2},0.37\n"
+        f"A,s3,36,good,{SECOND.seconds},{late},{half},{SECOND.transmission}\n"
     )
-    options = ["--area", "47.3", "--min-altitude", "35", "--confidence", str(confidence)]
-    return subprocess.run(
-        [os.environ["PROGRAM"], *options], input=flight.encode(), stdout=subprocess.PIPE, check=True
-    ).stdout.decode()
-
-
-def ends(text, label):
-    lower, upper = re.search(label + r" +(?:at most|(\S+) to) (\S+) photons", text).groups()
-    return Decimal(lower or 0), Decimal(upper)
-
-
-def last_place(number):
-    """What the fourth digit is worth."""
-    return Decimal(10) ** (number.adjusted() - 3)
-
-
-def step(mean):
-    return Decimal("0.005") * max(int(mean.sqrt() / 20), 1)
-
-
-def slack(mean):
-    """The most probability that the program gives up by rounding down and dropping far tails."""
-    return Decimal("3e-14") * (mean + 100) + Decimal("2e-9")
+    return run_program(flight, confidence)
 
 
 def interval_faults(text, count, background, confidence):
@@ -149,15 +116,6 @@ def interval_faults(text, count, background, confidence):
             yield f"the interval {lower} to {upper} is too wide at {inside}"
 
 
-def brightness_faults(text):
-    lower, upper = (end / EXPOSURE for end in ends(text, "signal"))
-    faintest, brightest = ends(text, "brightness")
-    if not 0 <= faintest <= lower < faintest + last_place(lower):
-        yield f"{faintest} isn't {lower} rounded down"
-    if not brightest - last_place(upper) < upper <= brightest:
-        yield f"{brightest} isn't {upper} rounded up"
-
-
 def sensitivity_faults(text, background, confidence):
     printed = re.search(r"sensitivity +(\S+) photons/cm²/s \((\S+) photons\)", text)
     brightness, photons = map(Decimal, printed.groups())
@@ -169,13 +127,6 @@ def sensitivity_faults(text, background, confidence):
         yield f"the sensitivity is {photons} photons, and not {least:.3f} to {most:.3f}"
     if not least / EXPOSURE <= brightness < most / EXPOSURE + last_place(brightness):
         yield f"the sensitivity {brightness} isn't {least / EXPOSURE:.6e} rounded up"
-
-
-def caution_faults(text):
-    _, upper = ends(text, "signal")
-    sensitivity = Decimal(re.search(r"\((\S+) photons\)", text)[1])
-    if ("under half the sensitivity" in text) != (2 * upper < sensitivity):
-        yield f"the caution is wrong for a limit of {upper} and a sensitivity of {sensitivity}"
 
 
 def faults(case):
@@ -191,6 +142,4 @@ def faults(case):
 
 
 if __name__ == "__main__":
-    with ProcessPoolExecutor(4) as pool:
-        all_faults = sum(pool.map(faults, sys.argv[1:] or CASES), [])
-    sys.exit("\n".join(all_faults) or 0)
+    check_cases(faults, CASES, processes=4)

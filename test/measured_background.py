@@ -9,13 +9,10 @@ Arguments such as 7,4,1,0.9 (count on, count off, time ratio, confidence) replac
 import bisect
 import itertools
 import math
-import os
-import subprocess
-import sys
-from concurrent.futures import ProcessPoolExecutor
 from decimal import Decimal
 
-from reference import brightness_faults, caution_faults, ends, log_probability, slack, step
+from common import FIRST, SECOND, check_cases, run_program
+from common import brightness_faults, caution_faults, ends, log_probability, slack, step
 
 CASES = [
     "7,4,1,0.9",
@@ -88,18 +85,17 @@ def first_where(start, end, holds):
 
 
 def report(count, off_count, ratio, confidence):
+    seconds_on, brief = FIRST.seconds + SECOND.seconds, 350
     flight = (
         "target,segment,pointing,altitude_km,health,seconds,counts,transmission\n"
-        f"A,s1,on,38,good,600,{count // 3},0.8\n"
-        f"A,s2,off,37,good,{350 / ratio},{off_count // 2},0.9\n"
+        f"A,s1,on,38,good,{FIRST.seconds},{count // 3},{FIRST.transmission}\n"
+        f"A,s2,off,37,good,{brief / ratio},{off_count // 2},0.9\n"
         "A,s3,off,31,good,900,77,\n"
         "B,s1,off,38,good,900,77,\n"
-        f"A,s4,on,36,good,1750,{count - count // 3},0.37\n"
-        f"A,s5,off,37,good,{2000 / ratio},{off_count - off_count // 2},\n"
+        f"A,s4,on,36,good,{SECOND.seconds},{count - count // 3},{SECOND.transmission}\n"
+        f"A,s5,off,37,good,{(seconds_on - brief) / ratio},{off_count - off_count // 2},\n"
     )
-    options = ["--area", "47.3", "--min-altitude", "35", "--confidence", str(confidence)]
-    command = [os.environ["PROGRAM"], "--measure-background", *options]
-    return subprocess.check_output(command, input=flight.encode()).decode()
+    return run_program(flight, confidence, "--measure-background")
 
 
 def interval_faults(text, count, off_count, ratio, confidence):
@@ -129,6 +125,4 @@ def faults(case):
 
 
 if __name__ == "__main__":
-    with ProcessPoolExecutor(2) as pool:
-        all_faults = sum(pool.map(faults, sys.argv[1:] or CASES), [])
-    sys.exit("\n".join(all_faults) or 0)
+    check_cases(faults, CASES, processes=2)
