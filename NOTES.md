@@ -49,9 +49,9 @@
 - One invalid row refuses the whole file. So does a file with no segments, a target with too many
   photons in its usable segments, or an exposure outside 1e-40 to 1e40 cm² s, even one so small that
   it rounds to 0. No limits are printed then.
-- Only a file's first fault is reported, and its columns are judged before any segment. So without
-  `--measure-background`, a log with no `background` column is refused for that, and not for an
-  `off` segment.
+- Only the first fault that's found is reported. The columns are judged before any segment, and
+  every row before any repeated segment. So without `--measure-background`, a log with no
+  `background` column is refused for that, and not for an `off` segment.
 
 ### Limits
 - Signal strengths are tested every 0.005 photons. Once signal plus background reaches 1,600, the

@@ -44,6 +44,16 @@ fn alias_options(given: [Text]) -> Text {
   given.map(alias => shlex.join(["--alias", alias])).join(" ")
 }
 
+const example_log: [u8] = embed "../examples/aliases.csv"
+const example_report: [u8] = embed "../examples/aliases.txt"
+
+test "the example of an alias" with scenarios {
+  with_tool(() => {
+    expect run_command("{method} {alias_options(["Tau X-1=Crab"])}", input: example_log)
+      == CommandResult { stdout: example_report.utf8_lossy() }
+  })
+}
+
 test "a source with two names gets one block, where the first of them appears" with scenarios {
   rows = """
     Tau X-1,night-1,38,good,2000,4,2,0.8
