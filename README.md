@@ -327,14 +327,14 @@ The program stops with a panic, and prints no limits, if one of these fails.
   and off source, including that every usable segment adds its seconds, whatever it counted, and the
   rules that rest on them: their ratio, whether there's enough time, and the bound on the expected
   background.
-- **Probabilities.** A slow model checks that they're right and never above the true ones, and that
-  the accepted counts truly hold the confidence. It goes up to a million photons with a known
-  background, and about 2,000 with a measured one.
-- **Ranks.** The model checks the ranks for faint targets, and that the best-ranked counts are the
-  ones accepted. That includes how many are accepted where the lowest ties for first place. This is
-  always so at a strength of 0, which decides whether a source is detected. With a measured
-  background, it's only tested that a count's rank doesn't depend on which part of the belt is
-  built.
+- **Probabilities.** A slow model checks that they're right and never above the true ones, up to a
+  million photons with a known background, and about 2,000 with a measured one. With a known
+  background, it also checks at those sizes that the accepted counts truly hold the confidence.
+- **Ranks.** The ranks, and that the best-ranked counts are the ones accepted, are compared with the
+  paper and the model for faint targets. So is how many are accepted where the lowest ties for first
+  place. It always does at a strength of 0, which decides whether a source is detected.
+  With a measured background, tests check that a count's rank doesn't depend on which part of the
+  belt is built.
 - **Strengths outside the belt.** Chernoff's and Bernstein's bounds judge which strengths are too
   faint or too bright. Tests check that they're applied correctly, so that no strength outside the
   belt accepts the count.
