@@ -70,12 +70,19 @@ pub fn Belt.new(background: Background, confidence: Confidence, counts: Counts) 
 
   var rows = List<Row>(), ranker = Ranker.new(background)
   loop {
-    // The rows so far meet the belt's claims, and `signal` is the next tested strength.
     invariant identical(ranker.background, background)
-    invariant every row in rows { row.is_right(background, confidence) }
-    invariant every row in rows { row.holds(confidence) }
+
+    // `signal` is the next tested strength.
     invariant signal.units == tested_strength(expected, skipped + rows.size)
+
+    // The rows so far are an unbroken run of the tested strengths.
     invariant every at, row in rows { row.signal.units == tested_strength(expected, skipped + at) }
+
+    // Each was worked out at its own strength.
+    invariant every row in rows { row.is_right(background, confidence) }
+
+    // Each holds the requested probability.
+    invariant every row in rows { row.holds(confidence) }
 
     ranking = ranker.at(signal)
     accepted = ranking.accepted_counts(confidence)
